@@ -1,0 +1,22 @@
+# Notes
+
+## Open questions about the spec
+- **Should a store outlive its process?** SPEC.md speaks of a disk, but gives no format and says
+  nothing of restarts or crashes. The blocks are in memory, and nothing is saved.
+- **Do files have names?** SPEC.md gives none. A file has an id, like an inode number, and callers
+  keep their own names or folders.
+- **May a tail be moved to close a gap?** "Never alters a neighbor's bytes" is read strictly: a
+  neighbor isn't even moved. So a tail needs one gap that's large enough, and two small gaps in a
+  block don't add up.
+- **Does the room in a record count as space used?** The report counts all of it, for every file,
+  and charges plain rounding nothing for records. So empty files, or files that end exactly on a
+  block, take more here than with plain rounding.
+
+## Rules that must always hold
+1. I read back exactly what I wrote, whatever forms my file has been through.
+2. A closed file that fits inside its record never holds a data block.
+3. Changing one tail never alters a neighbor's bytes.
+4. A shared block is freed as soon as its last tail leaves, and no other block is ever lost.
+5. A tail goes into the smallest gap that it fits, and takes a new block only if there's none.
+6. A call that's refused changes nothing, and a full store still lets me close, truncate and remove.
+7. The report tells me the space that's really used, and what plain rounding would use.
