@@ -1,0 +1,26 @@
+test "blocks are handed out until the limit, and reused once they're released" {
+  var disk = Disk.new(8, 2)
+  first = disk.allocate()
+  second = disk.allocate()
+  expect first != second and disk.used_blocks() == 2 and disk.free_blocks() == 0
+
+  disk.release(first)
+  expect disk.used_blocks() == 1 and disk.free_blocks() == 1
+  expect disk.allocate() == first and disk.bytes.size == 16
+}
+
+test "the largest disk takes no memory until it's used" {
+  var disk = Disk.new(1 << 16, block_limit)
+  expect disk.bytes.is_empty() and disk.free_blocks() == block_limit
+  _ = disk.allocate()
+  expect disk.bytes.size == 1 << 16
+}
+
+test "a write changes only its own bytes" {
+  var disk = Disk.new(4, 2)
+  disk.write(disk.address(disk.allocate()), "abcd")
+  second = disk.allocate()
+  disk.write(disk.address(second), "efgh")
+  disk.write(disk.address(second) + 1, "XY")
+  expect disk.bytes == "abcdeXYh".bytes
+}
