@@ -12,55 +12,91 @@ pub type BlockSize = disk.BlockSize
 // From 0 to 2^32.
 pub type BlockCount = disk.BlockCount
 
-// The shape of a store, which is fixed when it's made.
-pub data Layout { block_size: BlockSize = 4096, max_blocks: BlockCount = disk.block_limit }
+// The shape of a store, which is fixed when it's made. Each file's record can hold up to
+// `record_capacity` bytes of contents, which has to be less than a block.
+pub data Layout {
+  block_size: BlockSize = 4096,
+  record_capacity: Size = 128,
+  max_blocks: BlockCount = disk.block_limit,
+} where record_capacity < block_size
 
 // Why a call was refused. A refused call changes nothing.
-pub type Problem = missing | full
+pub type Problem = missing | not_open | already_open | past_end | full
 
 Problem is Shown {
   fn text(self) -> Text {
     match self {
       :missing => "there's no such file"
+      :not_open => "the file isn't open"
+      :already_open => "the file is already open"
+      :past_end => "a file can't be truncated to more than its size"
       :full => "the store is full: this needs more blocks than max_blocks allows"
     }
   }
 }
 
+// How a file is stored. It's `in_record` if it holds no block, and `in_blocks` if it has only
+// blocks of its own.
+pub type Form = in_record | in_blocks
+
+pub data FileInfo { size: Size, is_open: Bool, form: Form, own_blocks: Size }
+
 // Refers to a file. Once the file is removed, its id never finds anything again. Nothing ties an id
 // to one store, so use it only with the store that it came from.
 pub type FileId { slot: Size, generation: Size }
 
+type State = vacant | open | closed
+
 // A place for one file. The generation counts the files that have been removed from it.
-type Slot { generation: Size = 0, is_used: Bool = false, record: Record }
+type Slot { generation: Size = 0, state: State = :vacant, record: Record }
 
 pub type Store { space: Space, slots: List<Slot> = [], vacant: List<Size> = [] }
 
 pub fn Store.new(layout: Layout = Layout {}) -> Store {
-  Store { space: Space.new(layout.block_size, layout.max_blocks) }
+  Store { space: Space.new(layout.block_size, layout.record_capacity, layout.max_blocks) }
 }
 
-// Makes an empty file.
+// Makes an empty file, which is open.
 pub fn Store.create(edit self) -> FileId {
   index = @vacant.pop() else { @add_slot() }
-  @slots[index].is_used = true
+  @slots[index].state = :open
   FileId { slot: index, generation: @slots[index].generation }
 }
 
-// Adds all of the bytes to the end of a file, or none of them if the store is too full.
-pub fn Store.append(edit self, file: FileId, bytes: [u8]) fails Problem {
-  index = @find(file)
-  if not @space.append(edit @slots[index].record, bytes) { fail :full }
+// Opens a file for `append` and `truncate`. It can be read whether it's open or not.
+pub fn Store.open(edit self, file: FileId) fails Problem {
+  edit slot = @slots[@find(file)]
+  if slot.state is :open { fail :already_open }
+  slot.state = :open
 }
 
-// Removes a file, and frees its space.
+// Closes a file, and puts it in its smallest form. This works even if the store is full.
+pub fn Store.close(edit self, file: FileId) fails Problem {
+  edit slot = @slots[@find_open(file)]
+  @space.settle(edit slot.record)
+  slot.state = :closed
+}
+
+// Adds all of the bytes to the end of an open file, or none of them if the store is too full.
+pub fn Store.append(edit self, file: FileId, bytes: [u8]) fails Problem {
+  edit slot = @slots[@find_open(file)]
+  if not @space.append(edit slot.record, bytes) { fail :full }
+}
+
+// Keeps the first `size` bytes of an open file. This works even if the store is full.
+pub fn Store.truncate(edit self, file: FileId, size: Size) fails Problem {
+  edit slot = @slots[@find_open(file)]
+  if size > slot.record.size { fail :past_end }
+  @space.truncate(edit slot.record, size)
+}
+
+// Removes a file, open or closed, and frees its space.
 pub fn Store.remove(edit self, file: FileId) fails Problem {
-  index = @find(file)
-  edit slot = @slots[index]
-  @space.clear(edit slot.record)
-  slot.is_used = false
+  edit slot = @slots[@find(file)]
+  @space.truncate(edit slot.record, 0)
+  slot.state = :vacant
   slot.generation += 1
-  @vacant.push(index)
+  @vacant.push(file.slot)
 }
 
 // Returns a copy of a whole file.
@@ -93,16 +129,29 @@ pub fn Store.read_at(self, file: FileId, offset: Size, edit buffer: [u8]) -> Siz
   done
 }
 
+// Says how large a file is, and how it's stored.
+pub fn Store.info(self, file: FileId) -> FileInfo fails Problem {
+  slot = @slots[@find(file)]
+  FileInfo {
+    size: slot.record.size,
+    is_open: slot.state is :open,
+    form: if slot.record.is_inline() { :in_record } else { :in_blocks },
+    own_blocks: slot.record.blocks.size,
+  }
+}
+
 // Says whether the id still refers to a file.
 pub fn Store.has(self, file: FileId) -> Bool {
-  @slots.get(file.slot) is some(slot) and slot.is_used and slot.generation == file.generation
+  @slots.get(file.slot) is some(slot)
+    and slot.state is not :vacant
+    and slot.generation == file.generation
 }
 
 // Returns the ids of all the files, in no particular order.
 pub fn Store.files(self) -> List<FileId> {
   var files = List<FileId>()
   for index, slot in @slots {
-    if slot.is_used {
+    if slot.state is not :vacant {
       files.push(FileId { slot: index, generation: slot.generation })
     }
   }
@@ -114,6 +163,12 @@ pub fn Store.files(self) -> List<FileId> {
 fn Store.find(self, file: FileId) -> Size fails Problem {
   if not @has(file) { fail :missing }
   file.slot
+}
+
+fn Store.find_open(self, file: FileId) -> Size fails Problem {
+  index = @find(file)
+  if @slots[index].state is not :open { fail :not_open }
+  index
 }
 
 fn Store.add_slot(edit self) -> Size {

@@ -2,21 +2,46 @@
 
 import ./disk { Block, BlockCount, BlockSize, Disk }
 
-// Says where one file's bytes are.
-pub type Record { pub readonly size: Size = 0, pub readonly blocks: List<Block> = [] }
+// Says where one file's bytes are. They're in the record's room while it has no blocks.
+pub type Record {
+  // Where this record's room starts in `Space.rooms`.
+  room: Size,
 
-pub type Space { pub readonly disk: Disk }
-
-pub fn Space.new(block_size: BlockSize, max_blocks: BlockCount) -> Space {
-  Space { disk: Disk.new(block_size, max_blocks) }
+  pub readonly size: Size = 0,
+  pub readonly blocks: List<Block> = [],
 }
 
-pub fn Space.new_record(self) -> Record { Record {} }
+pub fn Record.is_inline(self) -> Bool { @blocks.is_empty() }
+
+pub type Space {
+  pub readonly disk: Disk,
+
+  // The part of each record that holds contents. Its size is only known at run time, so the rooms
+  // lie end to end here, which saves an allocation for each file.
+  pub readonly record_capacity: Size,
+  rooms: List<u8> = [],
+} where record_capacity < disk.block_size
+
+pub fn Space.new(block_size: BlockSize, record_capacity: Size, max_blocks: BlockCount) -> Space {
+  require record_capacity < block_size
+
+  Space { disk: Disk.new(block_size, max_blocks), record_capacity }
+}
+
+pub fn Space.new_record(edit self) -> Record {
+  room = @rooms.size
+  @rooms.grow_by(@record_capacity, 0)
+  Record { room }
+}
 
 // Borrows the file's bytes from `offset` on, as far as they lie together.
 pub fn Space.run_at(self, record: Record, offset: Size) -> [u8] {
   from self
   require offset < record.size
+
+  if record.is_inline() {
+    return @rooms[record.room + offset..record.room + record.size]
+  }
 
   address = @address_of(record, offset)
   @disk.bytes[address..address + min(record.size - offset, @left_in_block(offset))]
@@ -24,18 +49,49 @@ pub fn Space.run_at(self, record: Record, offset: Size) -> [u8] {
 
 // Returns false, and changes nothing, if there's no room.
 pub fn Space.append(edit self, edit record: Record, bytes: [u8]) -> Bool {
-  block_count = (record.size + bytes.size).ceil_div(@disk.block_size)
+  size = record.size + bytes.size
+  if record.is_inline() and size <= @record_capacity {
+    @rooms[record.room + record.size..record.room + size].copy_from(bytes)
+    record.size = size
+    return true
+  }
+
+  block_count = size.ceil_div(@disk.block_size)
   if block_count - record.blocks.size > @disk.free_blocks() { return false }
 
+  was_inline = record.is_inline()
   while record.blocks.size < block_count { record.blocks.push(@disk.allocate()) }
+  if was_inline {
+    @disk.write(@address_of(record, 0), @rooms[record.room..record.room + record.size])
+  }
+
   @write_at_end(edit record, bytes)
   true
 }
 
-// Gives back all that the file holds.
-pub fn Space.clear(edit self, edit record: Record) {
-  while record.blocks.pop() is some(block) { @disk.release(block) }
-  record.size = 0
+// Cuts the file to `size`, and gives back the space that it no longer needs. No bytes move.
+pub fn Space.truncate(edit self, edit record: Record, size: Size) {
+  require size <= record.size
+
+  block_count = size.ceil_div(@disk.block_size)
+  while record.blocks.size > block_count and record.blocks.pop() is some(block) {
+    @disk.release(block)
+  }
+
+  record.size = size
+}
+
+// Puts the file in its smallest form. This never needs a free block.
+pub fn Space.settle(edit self, edit record: Record) {
+  if record.size <= @record_capacity and not record.is_inline() { @move_into_record(edit record) }
+}
+
+fn Space.move_into_record(edit self, edit record: Record) {
+  size = record.size
+  address = @address_of(record, 0)
+  @rooms[record.room..record.room + size].copy_from(@disk.bytes[address..address + size])
+  @truncate(edit record, 0)
+  record.size = size
 }
 
 // The file must already have the space for these bytes.
