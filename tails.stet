@@ -4,6 +4,7 @@
 pub module
 
 import ./core/disk
+import ./core/packer
 import ./core/space { Record, Space }
 
 // From 1 to 65,536 bytes.
@@ -35,9 +36,14 @@ Problem is Shown {
   }
 }
 
-// How a file is stored. It's `in_record` if it holds no block, and `in_blocks` if it has only
-// blocks of its own.
-pub type Form = in_record | in_blocks
+// Where a tail starts: the number of a shared block, and an offset in it.
+pub type Place = packer.Place
+
+// How a file is stored.
+// - `in_record`: it holds no block.
+// - `in_blocks`: it has only blocks of its own. Unless it's open, they're all full.
+// - `packed`: it has any number of full blocks of its own, and a tail in a shared block.
+pub type Form = in_record | in_blocks | packed(Place)
 
 pub data FileInfo { size: Size, is_open: Bool, form: Form, own_blocks: Size }
 
@@ -135,7 +141,7 @@ pub fn Store.info(self, file: FileId) -> FileInfo fails Problem {
   FileInfo {
     size: slot.record.size,
     is_open: slot.state is :open,
-    form: if slot.record.is_inline() { :in_record } else { :in_blocks },
+    form: @form_of(slot.record),
     own_blocks: slot.record.blocks.size,
   }
 }
@@ -157,6 +163,11 @@ pub fn Store.files(self) -> List<FileId> {
   }
 
   files
+}
+
+fn Store.form_of(self, record: Record) -> Form {
+  if record.tail is some(tail) { return :packed(@space.packer.place_of(tail)) }
+  if record.is_inline() { :in_record } else { :in_blocks }
 }
 
 // Returns the index of a file's slot.

@@ -4,6 +4,17 @@ fn small_store(max_blocks: BlockCount = 100) -> Store {
 
 fn Store.text(self, file: FileId) -> Text { @read(file).utf8_lossy() }
 
+fn Store.add(edit self, contents: [u8]) -> FileId {
+  file = @create()
+  @append(file, contents)
+  @close(file)
+  file
+}
+
+fn Store.used_blocks(self) -> Int { @space.disk.used_blocks() }
+
+fn packed(block: u32, offset: Size) -> Form { :packed(Place { block, offset }) }
+
 test "files that grow in turns each read back their own bytes" {
   var store = small_store()
   first = store.create()
@@ -66,7 +77,7 @@ test "a file stays in its record until it outgrows it" {
   var store = small_store()
   file = store.create()
   store.append(file, "abcd")
-  expect store.info(file).form == :in_record and store.space.disk.used_blocks() == 0
+  expect store.info(file).form == :in_record and store.used_blocks() == 0
 
   store.append(file, "e")
   expect store.info(file).form == :in_blocks and store.text(file) == "abcde"
@@ -81,7 +92,7 @@ test "a file that was cut down goes back into its record when it's closed" {
   store.close(file)
 
   expect store.info(file) == FileInfo { size, is_open: false, form: :in_record, own_blocks: 0 }
-  expect store.text(file) == "abcd"[..size] and store.space.disk.used_blocks() == 0
+  expect store.text(file) == "abcd"[..size] and store.used_blocks() == 0
 }
 
 test "a store with no blocks still holds tiny files" {
@@ -108,4 +119,68 @@ test "only an open file can be changed, and truncating never makes it longer" {
   store.open(file)
   store.append(file, "d")
   expect store.text(file) == "abcd"
+}
+
+test "closed files share a block for their tails" {
+  var store = small_store()
+  short = store.add("a".repeat(6))
+  long = store.add("b".repeat(16) + "c".repeat(10))
+  exact = store.add("d".repeat(32))
+
+  expect store.info(short).form == packed(0, 0) and store.info(short).own_blocks == 0
+  expect store.info(long).form == packed(0, 6) and store.info(long).own_blocks == 1
+  expect store.info(exact).form == :in_blocks and store.used_blocks() == 4
+  expect store.text(long) == "b".repeat(16) + "c".repeat(10)
+}
+
+test "a tail that grows or shrinks between two others leaves them alone" {
+  var store = small_store()
+  left = store.add("LLLLL")
+  middle = store.add("mmmmmm")
+  right = store.add("RRRRR")
+
+  kept = each(0..=6)
+  added = "x".repeat(each(0..=34))
+  store.open(middle)
+  store.truncate(middle, kept)
+  store.append(middle, added)
+  store.close(middle)
+
+  expect store.text(middle) == "m".repeat(kept) + added
+  expect store.text(left) == "LLLLL" and store.info(left).form == packed(0, 0)
+  expect store.text(right) == "RRRRR" and store.info(right).form == packed(0, 11)
+}
+
+type Exit = removed | emptied | moved_into_record | grown_to_a_block
+
+test "a shared block is freed when its last tail leaves, whichever way it goes" {
+  var store = small_store()
+  first = store.add("aaaaaa")
+  last = store.add("bbbbbb")
+  store.remove(first)
+  expect store.used_blocks() == 1
+
+  store.open(last)
+  exit = each(Exit.all)
+  match exit {
+    :removed => store.remove(last)
+    :emptied => store.truncate(last, 0)
+    :moved_into_record => {
+      store.truncate(last, 4)
+      store.close(last)
+    }
+    :grown_to_a_block => store.append(last, "b".repeat(10))
+  }
+
+  expect store.space.packer.shared_blocks == 0
+  expect store.used_blocks() == if exit is :grown_to_a_block { 1 } else { 0 }
+}
+
+test "a full store still lets a file be truncated and closed" {
+  var store = small_store(2)
+  file = store.create()
+  store.append(file, "0123456789abcdef".repeat(2))
+  store.truncate(file, 19)
+  store.close(file)
+  expect store.text(file) == "0123456789abcdef012" and store.info(file).form == packed(1, 0)
 }

@@ -46,3 +46,8 @@ pub fn Disk.release(edit self, block: Block) { @released.push(block) }
 pub fn Disk.write(edit self, address: Int, bytes: [u8]) {
   @bytes[address..address + bytes.size].copy_from(bytes)
 }
+
+// The two ranges may overlap.
+pub fn Disk.move(edit self, source: Int, target: Int, size: Size) {
+  @bytes.copy_items(source, target, size)
+}

@@ -24,3 +24,12 @@ test "a write changes only its own bytes" {
   disk.write(disk.address(second) + 1, "XY")
   expect disk.bytes == "abcdeXYh".bytes
 }
+
+test "bytes can be moved onto themselves in either direction" {
+  var disk = Disk.new(8, 1)
+  disk.write(disk.address(disk.allocate()), "abcdefgh")
+  disk.move(0, 2, 5)
+  expect disk.bytes == "ababcdeh".bytes
+  disk.move(2, 1, 5)
+  expect disk.bytes == "aabcdeeh".bytes
+}

@@ -1,20 +1,24 @@
 // Decides where each file's bytes lie, and moves them as the file grows and shrinks.
 
 import ./disk { Block, BlockCount, BlockSize, Disk }
+import ./packer { Packer, PieceId }
 
-// Says where one file's bytes are. They're in the record's room while it has no blocks.
+// Says where one file's bytes are. They fill its own blocks in order, and the rest are in its
+// packed tail. If it has neither, they're in the record's room.
 pub type Record {
   // Where this record's room starts in `Space.rooms`.
   room: Size,
 
   pub readonly size: Size = 0,
   pub readonly blocks: List<Block> = [],
+  pub readonly tail: PieceId? = none,
 }
 
-pub fn Record.is_inline(self) -> Bool { @blocks.is_empty() }
+pub fn Record.is_inline(self) -> Bool { @blocks.is_empty() and @tail is none }
 
 pub type Space {
   pub readonly disk: Disk,
+  pub readonly packer: Packer,
 
   // The part of each record that holds contents. Its size is only known at run time, so the rooms
   // lie end to end here, which saves an allocation for each file.
@@ -25,7 +29,7 @@ pub type Space {
 pub fn Space.new(block_size: BlockSize, record_capacity: Size, max_blocks: BlockCount) -> Space {
   require record_capacity < block_size
 
-  Space { disk: Disk.new(block_size, max_blocks), record_capacity }
+  Space { disk: Disk.new(block_size, max_blocks), packer: Packer.new(block_size), record_capacity }
 }
 
 pub fn Space.new_record(edit self) -> Record {
@@ -57,12 +61,10 @@ pub fn Space.append(edit self, edit record: Record, bytes: [u8]) -> Bool {
   }
 
   block_count = size.ceil_div(@disk.block_size)
-  if block_count - record.blocks.size > @disk.free_blocks() { return false }
-
-  was_inline = record.is_inline()
-  while record.blocks.size < block_count { record.blocks.push(@disk.allocate()) }
-  if was_inline {
-    @disk.write(@address_of(record, 0), @rooms[record.room..record.room + record.size])
+  if record.tail is not none or block_count > record.blocks.size {
+    if bytes.is_empty() { return true }
+    if block_count - record.blocks.size > @disk.free_blocks() { return false }
+    @make_room(edit record, block_count)
   }
 
   @write_at_end(edit record, bytes)
@@ -72,6 +74,11 @@ pub fn Space.append(edit self, edit record: Record, bytes: [u8]) -> Bool {
 // Cuts the file to `size`, and gives back the space that it no longer needs. No bytes move.
 pub fn Space.truncate(edit self, edit record: Record, size: Size) {
   require size <= record.size
+
+  if record.tail is some(tail) {
+    tail_size = size - record.blocks.size * @disk.block_size
+    if tail_size > 0 { @packer.shrink(tail, tail_size) } else { @release_tail(edit record) }
+  }
 
   block_count = size.ceil_div(@disk.block_size)
   while record.blocks.size > block_count and record.blocks.pop() is some(block) {
@@ -83,7 +90,48 @@ pub fn Space.truncate(edit self, edit record: Record, size: Size) {
 
 // Puts the file in its smallest form. This never needs a free block.
 pub fn Space.settle(edit self, edit record: Record) {
-  if record.size <= @record_capacity and not record.is_inline() { @move_into_record(edit record) }
+  if record.is_inline() { return }
+  if record.size <= @record_capacity {
+    @move_into_record(edit record)
+  } else if record.size < record.blocks.size * @disk.block_size {
+    @pack_last_block(edit record)
+  }
+}
+
+// Gives the file `block_count` blocks of its own, and moves into them whatever was in its record or
+// its packed tail.
+fn Space.make_room(edit self, edit record: Record, block_count: Size) {
+  was_inline = record.is_inline()
+  tail_start = record.blocks.size * @disk.block_size
+  source = record.tail.map(tail => @address_of_tail(tail))
+
+  // Releasing a tail leaves its bytes, and nothing is written until they've been moved.
+  @release_tail(edit record)
+  while record.blocks.size < block_count { record.blocks.push(@disk.allocate()) }
+
+  if was_inline {
+    @disk.write(@address_of(record, 0), @rooms[record.room..record.room + record.size])
+  } else if source is some(address) {
+    @disk.move(address, @address_of(record, tail_start), record.size - tail_start)
+  }
+}
+
+// Moves the bytes of a partly filled last block to a gap. If none fits, that block becomes shared.
+fn Space.pack_last_block(edit self, edit record: Record) {
+  tail_size = record.size % @disk.block_size
+  block = record.blocks.pop() else panic("the file has a last block")
+  if @packer.add_to_best_gap(tail_size) is some(tail) {
+    @disk.move(@disk.address(block), @address_of_tail(tail), tail_size)
+    @disk.release(block)
+    record.tail = tail
+  } else {
+    record.tail = @packer.add_to_new_block(block, tail_size)
+  }
+}
+
+fn Space.release_tail(edit self, edit record: Record) {
+  tail = record.tail.take() else return
+  if @packer.remove(tail) is some(block) { @disk.release(block) }
 }
 
 fn Space.move_into_record(edit self, edit record: Record) {
@@ -109,7 +157,17 @@ fn Space.write_at_end(edit self, edit record: Record, bytes: [u8]) {
 
 // Returns where on the disk the file's byte at `offset` belongs.
 fn Space.address_of(self, record: Record, offset: Size) -> Int {
-  @disk.address(record.blocks[offset / @disk.block_size]) + offset % @disk.block_size
+  start = match record.blocks.get(offset / @disk.block_size) {
+    some(block) => @disk.address(block)
+    none => @address_of_tail(record.tail else panic("what's past the blocks is in the tail"))
+  }
+
+  start + offset % @disk.block_size
+}
+
+fn Space.address_of_tail(self, tail: PieceId) -> Int {
+  place = @packer.place_of(tail)
+  @disk.address(place.block) + place.offset
 }
 
 fn Space.left_in_block(self, offset: Size) -> Int { @disk.block_size - offset % @disk.block_size }
