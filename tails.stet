@@ -5,6 +5,7 @@ pub module
 
 import ./core/disk
 import ./core/packer
+import ./core/report
 import ./core/space { Record, Space }
 
 // From 1 to 65,536 bytes.
@@ -46,6 +47,9 @@ pub type Place = packer.Place
 pub type Form = in_record | in_blocks | packed(Place)
 
 pub data FileInfo { size: Size, is_open: Bool, form: Form, own_blocks: Size }
+
+// The space that a store uses, beside what plain rounding would use. It can be printed.
+pub type Report = report.Report
 
 // Refers to a file. Once the file is removed, its id never finds anything again. Nothing ties an id
 // to one store, so use it only with the store that it came from.
@@ -163,6 +167,28 @@ pub fn Store.files(self) -> List<FileId> {
   }
 
   files
+}
+
+// Compares the space used with plain rounding. This looks at every file.
+pub fn Store.report(self) -> Report {
+  block_size = @space.disk.block_size
+  shared_blocks = @space.packer.shared_blocks
+
+  // This asks the disk and not the files, so that a block which had been lost would show.
+  own_blocks = @space.disk.used_blocks() - shared_blocks
+
+  var totals = Report { block_size, own_blocks, shared_blocks }
+  for slot in @slots {
+    if slot.state is :vacant { continue }
+    totals.files += 1
+    totals.inline_files += Int(slot.record.is_inline())
+    totals.packed_tails += Int(slot.record.tail is not none)
+    totals.content_bytes += slot.record.size
+    totals.record_bytes += @space.record_capacity
+    totals.rounded_blocks += slot.record.size.ceil_div(block_size)
+  }
+
+  totals
 }
 
 fn Store.form_of(self, record: Record) -> Form {

@@ -184,3 +184,33 @@ test "a full store still lets a file be truncated and closed" {
   store.close(file)
   expect store.text(file) == "0123456789abcdef012" and store.info(file).form == packed(1, 0)
 }
+
+test "the report sets the space used beside plain rounding" {
+  var store = Store.new()
+  for size in [0, 100, 1000, 4096, 6000] { _ = store.add("x".repeat(size)) }
+  store.remove(store.add("x".repeat(9000)))
+
+  expect store.report().saved_bytes() == 5 * 4096 - (3 * 4096 + 5 * 128)
+  expect "{store.report()}" == """
+    5 files, 2 in their records and 2 with packed tails
+    contents        11,196 bytes
+    space used      12,928 bytes in 3 blocks (1 shared) and 5 records
+    plain rounding  20,480 bytes in 5 blocks, 1.58 times as much
+    """
+}
+
+test "an empty store's report has no ratio" {
+  expect "{Store.new().report()}".ends_with("plain rounding  0 bytes in 0 blocks")
+}
+
+test "the report admits it when records cost more than packing saves" {
+  var store = Store.new()
+  _ = store.add("x".repeat(4096))
+  expect store.report().saved_bytes() == -128
+}
+
+test "plain rounding takes far more space for small files" {
+  var store = Store.new()
+  for size in 1..=600 { _ = store.add("x".repeat(size)) }
+  expect store.report().rounded_bytes() > 9 * store.report().used_bytes()
+}
