@@ -214,3 +214,26 @@ test "plain rounding takes far more space for small files" {
   for size in 1..=600 { _ = store.add("x".repeat(size)) }
   expect store.report().rounded_bytes() > 9 * store.report().used_bytes()
 }
+
+test "with no free block, a file grows in a gap until that's full too" {
+  var store = small_store(1)
+  neighbor = store.add("NNNNNN")
+  file = store.create()
+  for _ in 0..10 { store.append(file, "f") }
+
+  expect store.append(file, "f") fails :full
+  expect store.text(file) == "f".repeat(10) and store.info(file).form == packed(0, 6)
+  expect store.text(neighbor) == "NNNNNN"
+}
+
+test "a tail that's alone can grow into its block, though no other is free" {
+  var store = small_store(1)
+  first = store.add("aaaaaa")
+  file = store.add("bcdefghi")
+  store.remove(first)
+  store.open(file)
+
+  expect store.append(file, "jklmnopqr") fails :full
+  store.append(file, "jklmnopq")
+  expect store.text(file) == "bcdefghijklmnopq"
+}

@@ -59,6 +59,31 @@ pub fn Packer.place_of(self, tail: PieceId) -> Place {
   Place { block: @pieces[tail].block, offset: @pieces[tail].offset }
 }
 
+// Says whether a tail is the only one in its block.
+pub fn Packer.is_alone(self, tail: PieceId) -> Bool { @size_with_gaps(tail) == @block_size }
+
+// Says whether a gap would have `size` bytes, once the tail `without` had been removed.
+pub fn Packer.has_gap(self, size: Size, without: PieceId?) -> Bool {
+  tail = without else return @gap_sizes.first_from(size) is not none
+  if not @is_alone(tail) {
+    return @size_with_gaps(tail) >= size or @gap_sizes.first_from(size) is not none
+  }
+
+  // The tail's block would go with it, and so would that block's gaps. It has at most two, so one
+  // of the first three in a list is elsewhere.
+  block = @pieces[tail].block
+  for gap_size in @gap_sizes.iter_from(size) {
+    var gap = @first_gap[gap_size]
+    for _ in 0..3 {
+      if gap == nothing { break }
+      if @pieces[gap].block != block { return true }
+      gap = @pieces[gap].next_gap
+    }
+  }
+
+  false
+}
+
 // Puts a tail at the start of the smallest gap that it fits, if there is one.
 pub fn Packer.add_to_best_gap(edit self, size: Size) -> PieceId? {
   require size > 0
@@ -104,6 +129,15 @@ pub fn Packer.remove(edit self, tail: PieceId) -> Block? {
   piece.size = u16(size)
   @list_gap(tail)
   none
+}
+
+fn Packer.size_with_gaps(self, tail: PieceId) -> Int {
+  piece = @pieces[tail]
+  @gap_size(piece.before) + piece.size + @gap_size(piece.after)
+}
+
+fn Packer.gap_size(self, id: PieceId) -> Size {
+  if @pieces[id].is_gap { @pieces[id].size } else { 0 }
 }
 
 // Marks the `size` bytes that follow a tail as free, together with any gap that follows them.

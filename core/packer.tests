@@ -61,3 +61,29 @@ test "a steady turnover of tails needs no more memory" {
 
   expect packer.pieces.size == 4
 }
+
+test "has_gap counts the space of a tail that's about to leave" {
+  var packer = Packer.new(100)
+  _ = packer.add_to_new_block(0, 60)
+  tail = packer.add(30)
+  expect packer.has_gap(10, without: none) and not packer.has_gap(11, without: none)
+  expect packer.has_gap(40, without: tail) and not packer.has_gap(41, without: tail)
+}
+
+test "has_gap doesn't count the gaps of a block that's about to be freed" {
+  var packer = Packer.new(100)
+  first = packer.add_to_new_block(0, 40)
+  tail = packer.add(20)
+  has_other_block = each(false, true)
+  if has_other_block { _ = packer.add_to_new_block(1, 60) }
+
+  // This leaves 40 bytes on each side of the tail, listed ahead of the other block's 40.
+  _ = packer.remove(first)
+  if has_other_block { packer.relist(packer.pieces[tail].after) }
+  expect packer.is_alone(tail) and packer.has_gap(40, without: tail) == has_other_block
+}
+
+fn Packer.relist(edit self, gap: PieceId) {
+  @unlist_gap(gap)
+  @list_gap(gap)
+}

@@ -16,6 +16,9 @@ pub type Record {
 
 pub fn Record.is_inline(self) -> Bool { @blocks.is_empty() and @tail is none }
 
+// Where a growing file's partial last block goes.
+type Ending = own_block | shared_block
+
 pub type Space {
   pub readonly disk: Disk,
   pub readonly packer: Packer,
@@ -60,11 +63,9 @@ pub fn Space.append(edit self, edit record: Record, bytes: [u8]) -> Bool {
     return true
   }
 
-  block_count = size.ceil_div(@disk.block_size)
-  if record.tail is not none or block_count > record.blocks.size {
-    if bytes.is_empty() { return true }
-    if block_count - record.blocks.size > @disk.free_blocks() { return false }
-    @make_room(edit record, block_count)
+  if size > record.blocks.size * @disk.block_size and not bytes.is_empty() {
+    ending = @choose_ending(record, size) else return false
+    @make_room(edit record, size, ending)
   }
 
   @write_at_end(edit record, bytes)
@@ -98,16 +99,37 @@ pub fn Space.settle(edit self, edit record: Record) {
   }
 }
 
-// Gives the file `block_count` blocks of its own, and moves into them whatever was in its record or
-// its packed tail.
-fn Space.make_room(edit self, edit record: Record, block_count: Size) {
+// Decides where a file that grows to `size` will end, or returns none if there's no room. A block
+// of its own lets later appends go straight in, so the tail is only packed if no block is left for
+// it.
+fn Space.choose_ending(self, record: Record, size: Size) -> Ending? {
+  tail_size = size % @disk.block_size
+  frees_block = record.tail is some(tail) and @packer.is_alone(tail)
+  spare = @disk.free_blocks() + Int(frees_block) + record.blocks.size - size / @disk.block_size
+
+  if spare < 0 { return none }
+  if tail_size == 0 or spare > 0 { return :own_block }
+  if @packer.has_gap(tail_size, without: record.tail) { :shared_block } else { none }
+}
+
+// Gives the file space for `size` bytes, and moves into it whatever was in its record or its packed
+// tail. `choose_ending` has checked that there's enough.
+fn Space.make_room(edit self, edit record: Record, size: Size, ending: Ending) {
   was_inline = record.is_inline()
   tail_start = record.blocks.size * @disk.block_size
   source = record.tail.map(tail => @address_of_tail(tail))
 
   // Releasing a tail leaves its bytes, and nothing is written until they've been moved.
   @release_tail(edit record)
-  while record.blocks.size < block_count { record.blocks.push(@disk.allocate()) }
+  while record.blocks.size < size / @disk.block_size { record.blocks.push(@disk.allocate()) }
+
+  tail_size = size % @disk.block_size
+  if tail_size > 0 {
+    match ending {
+      :own_block => record.blocks.push(@disk.allocate())
+      :shared_block => record.tail = @packer.add_to_best_gap(tail_size) else panic("a gap fits")
+    }
+  }
 
   if was_inline {
     @disk.write(@address_of(record, 0), @rooms[record.room..record.room + record.size])
