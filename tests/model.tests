@@ -1,0 +1,240 @@
+// Runs a store beside a plain list of files, and checks every rule in NOTES.md after each step.
+// This sees only what a user of the package does, and finds gaps by looking at every byte.
+
+import random
+import tails { FileId, Layout, Place, Problem, Store }
+
+// A file's number is taken modulo the number of files.
+type Step = create | append(u8, u8) | truncate(u8, u8) | open(u8) | close(u8) | remove(u8)
+
+data PlainFile { id: FileId, contents: List<u8> = [], is_open: Bool = true }
+data Tail { file: FileId, place: Place, size: Int }
+data Gap { place: Place, size: Int }
+
+type World {
+  layout: Layout,
+  store: Store,
+  files: List<PlainFile> = [],
+  removed: List<FileId> = [],
+  rng: random.Rng = random.new(1),
+}
+
+fn World.new(layout: Layout) -> World { World { layout, store: Store.new(layout) } }
+
+fn World.take_step(edit self, step: Step) {
+  before = copy self
+  changed = @apply(step) catch problem {
+    expect problem == before.refusal(step)
+    expect @store.report() == before.store.report()
+    expect @files.all(file => @store.info(file.id) == before.store.info(file.id))
+    @check_files()
+    return
+  }
+
+  expect before.refusal(step) is none
+  @check_files()
+  @check_space()
+  @check_placement(before, changed)
+}
+
+// Takes a step in the store and then in the plain list, and returns the file that it was about.
+fn World.apply(edit self, step: Step) -> FileId fails Problem {
+  index = @index_of(step) else {
+    id = @store.create()
+    @files.push(PlainFile { id })
+    return id
+  }
+
+  id = @files[index].id
+  match step {
+    :create => panic("this step names no file")
+    :append(_, count) => {
+      bytes = @rng.bytes(count)
+      @store.append(id, bytes)
+      @files[index].contents.extend(bytes)
+    }
+    :truncate(_, size) => {
+      @store.truncate(id, size)
+      @files[index].contents.truncate(size)
+    }
+    :open(_) => {
+      @store.open(id)
+      @files[index].is_open = true
+    }
+    :close(_) => {
+      @store.close(id)
+      @files[index].is_open = false
+    }
+    :remove(_) => {
+      @store.remove(id)
+      @files.remove(index)
+      @removed.push(id)
+    }
+  }
+
+  id
+}
+
+// While there are no files, any step makes one.
+fn World.index_of(self, step: Step) -> Int? {
+  match step {
+    :create => none
+    :append(n, _) | :truncate(n, _) | :open(n) | :close(n) | :remove(n) => {
+      if @files.is_empty() { none } else { Int(n) % @files.size }
+    }
+  }
+}
+
+// Says why a step should be refused, if it should.
+fn World.refusal(self, step: Step) -> Problem? {
+  file = @files[try @index_of(step)]
+  match step {
+    :create | :remove(_) => none
+    :open(_) => if file.is_open { :already_open } else { none }
+    :append(_, _) | :truncate(_, _) | :close(_) if not file.is_open => :not_open
+    :append(_, count) => if @can_hold(file.id, file.contents.size + count) { none } else { :full }
+    :truncate(_, size) => if size > file.contents.size { :past_end } else { none }
+    :close(_) => none
+  }
+}
+
+// Says whether a file of this size could be stored at all, without disturbing the other files.
+fn World.can_hold(self, id: FileId, size: Int) -> Bool {
+  if size <= @layout.record_capacity { return true }
+
+  tails = @tails_except(id)
+  owned = @files.filter(file => file.id != id).sum(file => @store.info(file.id).own_blocks)
+  tail_size = size % @layout.block_size
+  needs_block = tail_size > 0 and not @gaps(tails).any(gap => gap.size >= tail_size)
+  needed = size / @layout.block_size + Int(needs_block)
+  owned + blocks_of(tails).size + needed <= @layout.max_blocks
+}
+
+fn World.check_files(self) {
+  expect Set.of(@store.files()) == Set.of(@files.map(file => file.id))
+  expect not @removed.any(id => @store.has(id))
+
+  for file in @files {
+    size = file.contents.size
+    info = @store.info(file.id)
+    expect @store.read(file.id) == file.contents
+    expect info.size == size and info.is_open == file.is_open
+    expect info.own_blocks <= size.ceil_div(@layout.block_size)
+    if file.is_open { continue }
+
+    if size <= @layout.record_capacity {
+      expect info.form == :in_record and info.own_blocks == 0
+    } else {
+      expect info.own_blocks == size / @layout.block_size
+      expect (info.form is :packed(_)) == (size % @layout.block_size > 0)
+    }
+  }
+}
+
+// Every block in use belongs to a file or holds a tail, and the report says so.
+fn World.check_space(self) {
+  report = @store.report()
+  tails = @tails()
+  expect report.shared_blocks == blocks_of(tails).size
+  expect report.own_blocks == @files.sum(file => @store.info(file.id).own_blocks)
+  expect report.used_blocks() <= min(@layout.max_blocks, report.rounded_blocks)
+
+  expect report.files == @files.size and report.packed_tails == tails.size
+  expect report.inline_files == @files.count(file => @store.info(file.id).form == :in_record)
+  expect report.content_bytes == @files.sum(file => file.contents.size)
+  expect report.rounded_bytes()
+    == @files.sum(file => file.contents.size.round_up(@layout.block_size))
+  expect report.used_bytes()
+    == report.used_blocks() * @layout.block_size + @files.size * @layout.record_capacity
+}
+
+// No other file's tail has moved, and if this file's tail was given a place, it's the best fit.
+fn World.check_placement(self, before: World, id: FileId) {
+  neighbors = before.tails_except(id)
+  expect @tails_except(id) == neighbors
+
+  tail = @tail_of(id) else return
+  if before.tail_of(id) is some(earlier) and @store.info(id).size <= before.store.info(id).size {
+    expect tail.place == earlier.place
+    return
+  }
+
+  gaps = @gaps(neighbors).filter(gap => gap.size >= tail.size)
+  if gaps.map(gap => gap.size).min() is some(size) {
+    expect gaps.has(Gap { place: tail.place, size })
+  } else {
+    expect not blocks_of(neighbors).has(tail.place.block) and tail.place.offset == 0
+  }
+}
+
+fn World.tails(self) -> List<Tail> {
+  @files.filter_map(file => {
+    :packed(place) = @store.info(file.id).form else return none
+    Tail { file: file.id, place, size: file.contents.size % @layout.block_size }
+  })
+}
+
+fn World.tail_of(self, id: FileId) -> Tail? { @tails().first_where(tail => tail.file == id) }
+
+fn World.tails_except(self, id: FileId) -> List<Tail> { @tails().filter(tail => tail.file != id) }
+
+// Returns each run of bytes that no tail covers, in the blocks that these tails are in.
+fn World.gaps(self, tails: [Tail]) -> List<Gap> {
+  var gaps = List<Gap>()
+  for block in blocks_of(tails) {
+    var is_taken = List.filled(@layout.block_size, false)
+    for tail in tails.filter(tail => tail.place.block == block) {
+      for offset in tail.place.offset..tail.place.offset + tail.size {
+        expect not is_taken[offset]
+        is_taken[offset] = true
+      }
+    }
+
+    var offset = 0
+    for run in is_taken.chunks_by(taken => taken) {
+      if not run[0] {
+        gaps.push(Gap { place: Place { block, offset }, size: run.size })
+      }
+
+      offset += run.size
+    }
+  }
+
+  gaps
+}
+
+fn blocks_of(tails: [Tail]) -> Set<u32> { Set.of(tails.map(tail => tail.place.block)) }
+
+fn World.check_nothing_is_left_after_removing_all(edit self) {
+  while not @files.is_empty() { @take_step(:remove(0)) }
+  expect @store.report().used_bytes() == 0
+}
+
+type SmallLayout = Layout where it.block_size <= 64
+
+test "any steps keep the rules" (layout: SmallLayout, steps: List<Step>) {
+  var world = World.new(layout)
+  for step in steps { world.take_step(step) }
+  world.check_nothing_is_left_after_removing_all()
+}
+
+// Generated lists are short, and seldom crowd a block or fill a store. These runs do both.
+test "long, crowded runs keep the rules" {
+  set_time_limit(120s)
+  (block_size, record_capacity) = each((1, 0), (7, 0), (16, 4), (16, 15), (40, 3))
+  var world = World.new(Layout { block_size, record_capacity, max_blocks: each(2, 5, 1000) })
+  var rng = random.new(each(0..3))
+  for _ in 0..600 {
+    file = u8(rng.below(256))
+    size = u8(rng.below(if rng.chance(0.8) { block_size / 2 + 2 } else { 3 * block_size }))
+    world.take_step(match rng.below(16) {
+      0..=4 => :append(file, size)
+      5..=6 => :truncate(file, size)
+      7..=9 => :open(file)
+      10..=13 => :close(file)
+      else => if rng.below(20) < world.files.size { :remove(file) } else { :create }
+    })
+  }
+
+  world.check_nothing_is_left_after_removing_all()
+}
