@@ -44,6 +44,8 @@ pub fn Disk.allocate(edit self) -> Block {
 pub fn Disk.release(edit self, block: Block) { @released.push(block) }
 
 pub fn Disk.write(edit self, address: Int, bytes: [u8]) {
+  require 0 <= address <= @bytes.size - bytes.size
+
   @bytes[address..address + bytes.size].copy_from(bytes)
 }
 
