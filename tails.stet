@@ -73,6 +73,18 @@ pub fn Store.create(edit self) -> FileId {
   FileId { slot: index, generation: @slots[index].generation }
 }
 
+// Stores a whole file, which is closed. That's quicker than creating, appending and closing, since
+// its tail goes straight to its place.
+pub fn Store.add(edit self, contents: [u8]) -> FileId fails Problem {
+  if not @space.can_add(contents.size) { fail :full }
+
+  file = @create()
+  edit slot = @slots[file.slot]
+  if not @space.append(edit slot.record, contents, :shared_block) { panic("there was room") }
+  slot.state = :closed
+  file
+}
+
 // Opens a file for `append` and `truncate`. It can be read whether it's open or not.
 pub fn Store.open(edit self, file: FileId) fails Problem {
   edit slot = @slots[@find(file)]
@@ -90,7 +102,7 @@ pub fn Store.close(edit self, file: FileId) fails Problem {
 // Adds all of the bytes to the end of an open file, or none of them if the store is too full.
 pub fn Store.append(edit self, file: FileId, bytes: [u8]) fails Problem {
   edit slot = @slots[@find_open(file)]
-  if not @space.append(edit slot.record, bytes) { fail :full }
+  if not @space.append(edit slot.record, bytes, :own_block) { fail :full }
 }
 
 // Keeps the first `size` bytes of an open file. This works even if the store is full.

@@ -4,13 +4,6 @@ fn small_store(max_blocks: BlockCount = 100) -> Store {
 
 fn Store.text(self, file: FileId) -> Text { @read(file).utf8_lossy() }
 
-fn Store.add(edit self, contents: [u8]) -> FileId {
-  file = @create()
-  @append(file, contents)
-  @close(file)
-  file
-}
-
 fn Store.used_blocks(self) -> Int { @space.disk.used_blocks() }
 
 fn packed(block: u32, offset: Size) -> Form { :packed(Place { block, offset }) }
@@ -236,4 +229,12 @@ test "a tail that's alone can grow into its block, though no other is free" {
   expect store.append(file, "jklmnopqr") fails :full
   store.append(file, "jklmnopq")
   expect store.text(file) == "bcdefghijklmnopq"
+}
+
+test "a file that doesn't fit isn't added, and a smaller one still is" {
+  var store = small_store(1)
+  first = store.add("a".repeat(10))
+  expect store.add("b".repeat(7)) fails :full
+  expect store.files() == [first]
+  expect store.info(store.add("b".repeat(6))).form == packed(0, 10)
 }

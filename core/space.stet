@@ -16,8 +16,9 @@ pub type Record {
 
 pub fn Record.is_inline(self) -> Bool { @blocks.is_empty() and @tail is none }
 
-// Where a growing file's partial last block goes.
-type Ending = own_block | shared_block
+// Where a growing file's partial last block goes. A block of its own lets later appends go straight
+// in, and a shared block saves a copy if there won't be any.
+pub type Ending = own_block | shared_block
 
 pub type Space {
   pub readonly disk: Disk,
@@ -54,8 +55,14 @@ pub fn Space.run_at(self, record: Record, offset: Size) -> [u8] {
   @disk.bytes[address..address + min(record.size - offset, @left_in_block(offset))]
 }
 
-// Returns false, and changes nothing, if there's no room.
-pub fn Space.append(edit self, edit record: Record, bytes: [u8]) -> Bool {
+// Says whether there's room for a new file of this size.
+pub fn Space.can_add(self, size: Size) -> Bool {
+  size <= @record_capacity or @choose_ending(Record { room: 0 }, size, :shared_block) is not none
+}
+
+// Returns false, and changes nothing, if there's no room. If the tail needs a new place, it goes
+// where `wanted` says whenever it can.
+pub fn Space.append(edit self, edit record: Record, bytes: [u8], wanted: Ending) -> Bool {
   size = record.size + bytes.size
   if record.is_inline() and size <= @record_capacity {
     @rooms[record.room + record.size..record.room + size].copy_from(bytes)
@@ -64,7 +71,7 @@ pub fn Space.append(edit self, edit record: Record, bytes: [u8]) -> Bool {
   }
 
   if size > record.blocks.size * @disk.block_size and not bytes.is_empty() {
-    ending = @choose_ending(record, size) else return false
+    ending = @choose_ending(record, size, wanted) else return false
     @make_room(edit record, size, ending)
   }
 
@@ -99,16 +106,14 @@ pub fn Space.settle(edit self, edit record: Record) {
   }
 }
 
-// Decides where a file that grows to `size` will end, or returns none if there's no room. A block
-// of its own lets later appends go straight in, so the tail is only packed if no block is left for
-// it.
-fn Space.choose_ending(self, record: Record, size: Size) -> Ending? {
+// Decides where a file that grows to `size` will end, or returns none if there's no room.
+fn Space.choose_ending(self, record: Record, size: Size, wanted: Ending) -> Ending? {
   tail_size = size % @disk.block_size
   frees_block = record.tail is some(tail) and @packer.is_alone(tail)
   spare = @disk.free_blocks() + Int(frees_block) + record.blocks.size - size / @disk.block_size
 
   if spare < 0 { return none }
-  if tail_size == 0 or spare > 0 { return :own_block }
+  if tail_size == 0 or spare > 0 { return wanted }
   if @packer.has_gap(tail_size, without: record.tail) { :shared_block } else { none }
 }
 
@@ -127,7 +132,7 @@ fn Space.make_room(edit self, edit record: Record, size: Size, ending: Ending) {
   if tail_size > 0 {
     match ending {
       :own_block => record.blocks.push(@disk.allocate())
-      :shared_block => record.tail = @packer.add_to_best_gap(tail_size) else panic("a gap fits")
+      :shared_block => record.tail = @place_tail(tail_size)
     }
   }
 
@@ -149,6 +154,10 @@ fn Space.pack_last_block(edit self, edit record: Record) {
   } else {
     record.tail = @packer.add_to_new_block(block, tail_size)
   }
+}
+
+fn Space.place_tail(edit self, size: Size) -> PieceId {
+  @packer.add_to_best_gap(size) else { @packer.add_to_new_block(@disk.allocate(), size) }
 }
 
 fn Space.release_tail(edit self, edit record: Record) {

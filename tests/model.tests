@@ -5,7 +5,7 @@ import random
 import tails { FileId, Layout, Place, Problem, Store }
 
 // A file's number is taken modulo the number of files.
-type Step = create | append(u8, u8) | truncate(u8, u8) | open(u8) | close(u8) | remove(u8)
+type Step = create | add(u8) | append(u8, u8) | truncate(u8, u8) | open(u8) | close(u8) | remove(u8)
 
 data PlainFile { id: FileId, contents: List<u8> = [], is_open: Bool = true }
 data Tail { file: FileId, place: Place, size: Int }
@@ -39,6 +39,13 @@ fn World.take_step(edit self, step: Step) {
 
 // Takes a step in the store and then in the plain list, and returns the file that it was about.
 fn World.apply(edit self, step: Step) -> FileId fails Problem {
+  if step is :add(count) {
+    contents = @rng.bytes(count)
+    added = @store.add(contents)
+    @files.push(PlainFile { id: added, contents, is_open: false })
+    return added
+  }
+
   index = @index_of(step) else {
     id = @store.create()
     @files.push(PlainFile { id })
@@ -47,7 +54,7 @@ fn World.apply(edit self, step: Step) -> FileId fails Problem {
 
   id = @files[index].id
   match step {
-    :create => panic("this step names no file")
+    :create | :add(_) => panic("this step names no file")
     :append(_, count) => {
       bytes = @rng.bytes(count)
       @store.append(id, bytes)
@@ -78,7 +85,7 @@ fn World.apply(edit self, step: Step) -> FileId fails Problem {
 // While there are no files, any step makes one.
 fn World.index_of(self, step: Step) -> Int? {
   match step {
-    :create => none
+    :create | :add(_) => none
     :append(n, _) | :truncate(n, _) | :open(n) | :close(n) | :remove(n) => {
       if @files.is_empty() { none } else { Int(n) % @files.size }
     }
@@ -87,9 +94,10 @@ fn World.index_of(self, step: Step) -> Int? {
 
 // Says why a step should be refused, if it should.
 fn World.refusal(self, step: Step) -> Problem? {
+  if step is :add(count) and not @can_hold(none, count) { return :full }
   file = @files[try @index_of(step)]
   match step {
-    :create | :remove(_) => none
+    :create | :add(_) | :remove(_) => none
     :open(_) => if file.is_open { :already_open } else { none }
     :append(_, _) | :truncate(_, _) | :close(_) if not file.is_open => :not_open
     :append(_, count) => if @can_hold(file.id, file.contents.size + count) { none } else { :full }
@@ -99,7 +107,7 @@ fn World.refusal(self, step: Step) -> Problem? {
 }
 
 // Says whether a file of this size could be stored at all, without disturbing the other files.
-fn World.can_hold(self, id: FileId, size: Int) -> Bool {
+fn World.can_hold(self, id: FileId?, size: Int) -> Bool {
   if size <= @layout.record_capacity { return true }
 
   tails = @tails_except(id)
@@ -176,7 +184,7 @@ fn World.tails(self) -> List<Tail> {
 
 fn World.tail_of(self, id: FileId) -> Tail? { @tails().first_where(tail => tail.file == id) }
 
-fn World.tails_except(self, id: FileId) -> List<Tail> { @tails().filter(tail => tail.file != id) }
+fn World.tails_except(self, id: FileId?) -> List<Tail> { @tails().filter(tail => tail.file != id) }
 
 // Returns each run of bytes that no tail covers, in the blocks that these tails are in.
 fn World.gaps(self, tails: [Tail]) -> List<Gap> {
@@ -232,7 +240,8 @@ test "long, crowded runs keep the rules" {
       5..=6 => :truncate(file, size)
       7..=9 => :open(file)
       10..=13 => :close(file)
-      else => if rng.below(20) < world.files.size { :remove(file) } else { :create }
+      _ if rng.below(20) < world.files.size => :remove(file)
+      else => if rng.chance(0.5) { :add(size) } else { :create }
     })
   }
 
