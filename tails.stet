@@ -61,6 +61,12 @@ type State = vacant | open | closed
 type Slot { generation: Size = 0, state: State = :vacant, record: Record }
 
 pub type Store { space: Space, slots: List<Slot> = [], vacant: List<Size> = [] }
+  // A closed file that fits inside its record never holds a data block, or a part of one.
+  claim every slot in @slots {
+    if slot.state is :closed and slot.record.size <= @space.record_capacity {
+      slot.record.blocks.size == 0 and slot.record.tail is none
+    }
+  }
 
 pub fn Store.new(layout: Layout = Layout {}) -> Store {
   Store { space: Space.new(layout.block_size, layout.record_capacity, layout.max_blocks) }
@@ -76,17 +82,22 @@ pub fn Store.create(edit self) -> FileId {
 // Stores a whole file, which is closed. That's quicker than creating, appending and closing, since
 // its tail goes straight to its place.
 pub fn Store.add(edit self, contents: [u8]) -> FileId fails Problem {
+  claim if fails { identical(self, old self) }
+
   if not @space.can_add(contents.size) { fail :full }
 
   file = @create()
   edit slot = @slots[file.slot]
   if not @space.append(edit slot.record, contents, :shared_block) { panic("there was room") }
-  slot.state = :closed
+  @close(file)
   file
 }
 
 // Opens a file for `append` and `truncate`. It can be read whether it's open or not.
 pub fn Store.open(edit self, file: FileId) fails Problem {
+  claim succeeds == (old self).is_in(file, :closed)
+  claim if succeeds { @is_in(file, :open) } else { identical(self, old self) }
+
   edit slot = @slots[@find(file)]
   if slot.state is :open { fail :already_open }
   slot.state = :open
@@ -94,6 +105,9 @@ pub fn Store.open(edit self, file: FileId) fails Problem {
 
 // Closes a file, and puts it in its smallest form. This works even if the store is full.
 pub fn Store.close(edit self, file: FileId) fails Problem {
+  claim succeeds == (old self).is_in(file, :open)
+  claim if succeeds { @is_in(file, :closed) } else { identical(self, old self) }
+
   edit slot = @slots[@find_open(file)]
   @space.settle(edit slot.record)
   slot.state = :closed
@@ -101,12 +115,18 @@ pub fn Store.close(edit self, file: FileId) fails Problem {
 
 // Adds all of the bytes to the end of an open file, or none of them if the store is too full.
 pub fn Store.append(edit self, file: FileId, bytes: [u8]) fails Problem {
+  claim if fails { identical(self, old self) }
+
   edit slot = @slots[@find_open(file)]
   if not @space.append(edit slot.record, bytes, :own_block) { fail :full }
 }
 
 // Keeps the first `size` bytes of an open file. This works even if the store is full.
 pub fn Store.truncate(edit self, file: FileId, size: Size) fails Problem {
+  claim succeeds == ((old self).is_in(file, :open) and size <= old @slots[file.slot].record.size)
+  claim if fails { identical(self, old self) }
+  claim @space.has_same_bytes(old @space)
+
   edit slot = @slots[@find_open(file)]
   if size > slot.record.size { fail :past_end }
   @space.truncate(edit slot.record, size)
@@ -114,6 +134,10 @@ pub fn Store.truncate(edit self, file: FileId, size: Size) fails Problem {
 
 // Removes a file, open or closed, and frees its space.
 pub fn Store.remove(edit self, file: FileId) fails Problem {
+  claim succeeds == (old self).has(file)
+  claim if succeeds { not @has(file) } else { identical(self, old self) }
+  claim @space.has_same_bytes(old @space)
+
   edit slot = @slots[@find(file)]
   @space.truncate(edit slot.record, 0)
   slot.state = :vacant
@@ -223,4 +247,11 @@ fn Store.find_open(self, file: FileId) -> Size fails Problem {
 fn Store.add_slot(edit self) -> Size {
   @slots.push(Slot { record: @space.new_record() })
   @slots.size - 1
+}
+
+// Whether the id refers to a file that's in this state.
+spec fn Store.is_in(self, file: FileId, state: State) -> Bool {
+  file.slot < @slots.size
+    and @slots[file.slot].generation == file.generation
+    and @slots[file.slot].state == state
 }

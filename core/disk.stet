@@ -45,6 +45,7 @@ pub fn Disk.release(edit self, block: Block) { @released.push(block) }
 
 pub fn Disk.write(edit self, address: Int, bytes: [u8]) {
   require 0 <= address <= @bytes.size - bytes.size
+  claim @bytes == old @bytes[..address] + bytes + old @bytes[address + bytes.size..]
 
   @bytes[address..address + bytes.size].copy_from(bytes)
 }

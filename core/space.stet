@@ -63,6 +63,8 @@ pub fn Space.can_add(self, size: Size) -> Bool {
 // Returns false, and changes nothing, if there's no room. If the tail needs a new place, it goes
 // where `wanted` says whenever it can.
 pub fn Space.append(edit self, edit record: Record, bytes: [u8], wanted: Ending) -> Bool {
+  claim result or (identical(self, old self) and identical(record, old record))
+
   size = record.size + bytes.size
   if record.is_inline() and size <= @record_capacity {
     @rooms[record.room + record.size..record.room + size].copy_from(bytes)
@@ -98,6 +100,9 @@ pub fn Space.truncate(edit self, edit record: Record, size: Size) {
 
 // Puts the file in its smallest form. This never needs a free block.
 pub fn Space.settle(edit self, edit record: Record) {
+  claim record.size == old record.size
+  claim if record.size <= @record_capacity { record.is_inline() }
+
   if record.is_inline() { return }
   if record.size <= @record_capacity {
     @move_into_record(edit record)
@@ -202,3 +207,8 @@ fn Space.address_of_tail(self, tail: PieceId) -> Int {
 }
 
 fn Space.left_in_block(self, offset: Size) -> Int { @disk.block_size - offset % @disk.block_size }
+
+// Whether every block and every record's room holds the same bytes in both.
+pub spec fn Space.has_same_bytes(self, other: Space) -> Bool {
+  @disk.bytes == other.disk.bytes and @rooms == other.rooms
+}
