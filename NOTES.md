@@ -20,3 +20,14 @@
 5. A tail goes into the smallest gap that it fits, and takes a new block only if there's none.
 6. A call that's refused changes nothing, and a full store still lets me close, truncate and remove.
 7. The report tells me the space that's really used, and what plain rounding would use.
+
+## Other rules that a user would notice
+- A file that's larger than its record's room has its tail in a block, even if the tail alone would
+  fit in the record.
+- A tail that's truncated stays where it is. One that grows is placed afresh.
+- An open file that's cut down may keep a block until it's closed.
+- If no block is free, an open file grows in the best gap, and so can be packed while it's open.
+- A file has one open state and not a count, so opening it twice is refused.
+- Truncating never extends a file with zeros.
+- An id works only with the store that it came from. In another store it may find some other file.
+- Freed blocks are reused, but not erased or given back to the system. No call can read what they held.
