@@ -24,7 +24,8 @@
 ## Other rules that a user would notice
 - A file that's larger than its record's room has its tail in a block, even if the tail alone would
   fit in the record.
-- A tail that's truncated stays where it is. One that grows is placed afresh.
+- A tail that's truncated stays where it is. One that grows is placed afresh, in the record if the
+  whole file fits there.
 - An open file that's cut down may keep a block until it's closed.
 - If no block is free, an open file grows in the best gap, and so can be packed while it's open.
 - A file has one open state and not a count, so opening it twice is refused.

@@ -238,3 +238,16 @@ test "a file that doesn't fit isn't added, and a smaller one still is" {
   expect store.files() == [first]
   expect store.info(store.add("b".repeat(6))).form == packed(0, 10)
 }
+
+test "a file that fits in its record can grow, though its tail is hemmed in and the store is full" {
+  var store = small_store(1)
+  file = store.add("abcdef")
+  store.open(file)
+  store.truncate(file, 2)
+  neighbor = store.add("N".repeat(14))
+
+  expect store.append(file, "xyz") fails :full
+  store.append(file, "xy")
+  expect store.text(file) == "abxy" and store.info(file).form == :in_record
+  expect store.text(neighbor) == "N".repeat(14)
+}

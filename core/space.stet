@@ -65,14 +65,18 @@ pub fn Space.can_add(self, size: Size) -> Bool {
 pub fn Space.append(edit self, edit record: Record, bytes: [u8], wanted: Ending) -> Bool {
   claim result or (identical(self, old self) and identical(record, old record))
 
+  if bytes.is_empty() { return true }
+
+  // A packed tail that grows needs a new place, and the record has room even in a full store.
   size = record.size + bytes.size
-  if record.is_inline() and size <= @record_capacity {
+  if record.blocks.is_empty() and size <= @record_capacity {
+    if record.tail is not none { @move_into_record(edit record) }
     @rooms[record.room + record.size..record.room + size].copy_from(bytes)
     record.size = size
     return true
   }
 
-  if size > record.blocks.size * @disk.block_size and not bytes.is_empty() {
+  if size > record.blocks.size * @disk.block_size {
     ending = @choose_ending(record, size, wanted) else return false
     @make_room(edit record, size, ending)
   }
