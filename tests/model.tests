@@ -32,7 +32,9 @@ fn World.take_step(edit self, step: Step) {
   }
 
   expect before.refusal(step) is none
+  @check_removed_ids()
   @check_files()
+  @check_partial_reads()
   @check_space()
   @check_placement(before, changed)
 }
@@ -136,6 +138,37 @@ fn World.check_files(self) {
       expect info.own_blocks == size / @layout.block_size
       expect (info.form is :packed(_)) == (size % @layout.block_size > 0)
     }
+  }
+}
+
+// Every call refuses a removed file's id. The checks that follow see that none changed anything.
+fn World.check_removed_ids(edit self) {
+  var buffer = [u8(7); 2]
+  for id in @removed {
+    expect @store.open(id) fails :missing
+    expect @store.append(id, "") fails :missing
+    expect @store.append(id, "x") fails :missing
+    expect @store.truncate(id, 0) fails :missing
+    expect @store.close(id) fails :missing
+    expect @store.remove(id) fails :missing
+    expect @store.info(id) fails :missing
+    expect @store.read(id) fails :missing
+    expect @store.read_at(id, 0, edit buffer) fails :missing
+    expect buffer == [7, 7]
+  }
+}
+
+// Reads a random part of each file, which may start or stop past its end.
+fn World.check_partial_reads(edit self) {
+  for file in @files {
+    size = file.contents.size
+    offset = @rng.below(size + 3)
+    blank = List.filled(@rng.below(size + 3), u8(7))
+    wanted = file.contents[min(offset, size)..].first_items(blank.size)
+
+    var buffer = copy blank
+    expect @store.read_at(file.id, offset, edit buffer) == wanted.size
+    expect buffer[..wanted.size] == wanted and buffer[wanted.size..] == blank[wanted.size..]
   }
 }
 
