@@ -1,11 +1,24 @@
 // Runs a store beside a plain list of files, and checks every rule in NOTES.md after each step.
-// This sees only what a user of the package does, and finds gaps by looking at every byte.
+// This sees only what a user of the package does, and finds gaps by sorting the tails.
 
 import random
 import tails { FileId, Layout, Place, Problem, Store }
 
 // A file's number is taken modulo the number of files.
-type Step = create | add(u8) | append(u8, u8) | truncate(u8, u8) | open(u8) | close(u8) | remove(u8)
+type Step =
+  | create
+  | add(Amount)
+  | append(u8, Amount)
+  | truncate(u8, Amount)
+  | open(u8)
+  | close(u8)
+  | remove(u8)
+
+// A number of bytes. The last two go by the layout, so that at any block size there are files that
+// just fit, or just miss, a record, a gap or a block.
+type Amount = bytes(u8) | near_record(Nudge) | near_eighths_of_block(Eighths, Nudge)
+type Eighths = Int where 0 <= it <= 24
+type Nudge = Int where -2 <= it <= 2
 
 data PlainFile { id: FileId, contents: List<u8> = [], is_open: Bool = true }
 data Tail { file: FileId, place: Place, size: Int }
@@ -20,6 +33,14 @@ type World {
 }
 
 fn World.new(layout: Layout) -> World { World { layout, store: Store.new(layout) } }
+
+fn World.size_of(self, amount: Amount) -> Size {
+  match amount {
+    :bytes(count) => count
+    :near_record(nudge) => max(@layout.record_capacity + nudge, 0)
+    :near_eighths_of_block(eighths, nudge) => max(@layout.block_size * eighths / 8 + nudge, 0)
+  }
+}
 
 fn World.take_step(edit self, step: Step) {
   before = copy self
@@ -42,7 +63,7 @@ fn World.take_step(edit self, step: Step) {
 // Takes a step in the store and then in the plain list, and returns the file that it was about.
 fn World.apply(edit self, step: Step) -> FileId fails Problem {
   if step is :add(count) {
-    contents = @rng.bytes(count)
+    contents = @rng.bytes(@size_of(count))
     added = @store.add(contents)
     @files.push(PlainFile { id: added, contents, is_open: false })
     return added
@@ -58,13 +79,13 @@ fn World.apply(edit self, step: Step) -> FileId fails Problem {
   match step {
     :create | :add(_) => panic("this step names no file")
     :append(_, count) => {
-      bytes = @rng.bytes(count)
+      bytes = @rng.bytes(@size_of(count))
       @store.append(id, bytes)
       @files[index].contents.extend(bytes)
     }
     :truncate(_, size) => {
-      @store.truncate(id, size)
-      @files[index].contents.truncate(size)
+      @store.truncate(id, @size_of(size))
+      @files[index].contents.truncate(@size_of(size))
     }
     :open(_) => {
       @store.open(id)
@@ -96,14 +117,16 @@ fn World.index_of(self, step: Step) -> Int? {
 
 // Says why a step should be refused, if it should.
 fn World.refusal(self, step: Step) -> Problem? {
-  if step is :add(count) and not @can_hold(none, count) { return :full }
+  if step is :add(count) and not @can_hold(none, @size_of(count)) { return :full }
   file = @files[try @index_of(step)]
   match step {
     :create | :add(_) | :remove(_) => none
     :open(_) => if file.is_open { :already_open } else { none }
     :append(_, _) | :truncate(_, _) | :close(_) if not file.is_open => :not_open
-    :append(_, count) => if @can_hold(file.id, file.contents.size + count) { none } else { :full }
-    :truncate(_, size) => if size > file.contents.size { :past_end } else { none }
+    :append(_, count) => {
+      if @can_hold(file.id, file.contents.size + @size_of(count)) { none } else { :full }
+    }
+    :truncate(_, size) => if @size_of(size) > file.contents.size { :past_end } else { none }
     :close(_) => none
   }
 }
@@ -223,25 +246,19 @@ fn World.tails_except(self, id: FileId?) -> List<Tail> { @tails().filter(tail =>
 fn World.gaps(self, tails: [Tail]) -> List<Gap> {
   var gaps = List<Gap>()
   for block in blocks_of(tails) {
-    var is_taken = List.filled(@layout.block_size, false)
-    for tail in tails.filter(tail => tail.place.block == block) {
-      for offset in tail.place.offset..tail.place.offset + tail.size {
-        expect not is_taken[offset]
-        is_taken[offset] = true
-      }
-    }
-
     var offset = 0
-    for run in is_taken.chunks_by(taken => taken) {
-      if not run[0] {
-        gaps.push(Gap { place: Place { block, offset }, size: run.size })
-      }
-
-      offset += run.size
+    in_block = tails.filter(tail => tail.place.block == block)
+    for tail in in_block.sorted_by(tail => tail.place.offset) {
+      gaps.push(Gap { place: Place { block, offset }, size: tail.place.offset - offset })
+      offset = tail.place.offset + tail.size
     }
+
+    gaps.push(Gap { place: Place { block, offset }, size: @layout.block_size - offset })
   }
 
-  gaps
+  // No tail overlaps another, or runs past the end of its block.
+  expect gaps.all(gap => gap.size >= 0)
+  gaps.filter(gap => gap.size > 0)
 }
 
 fn blocks_of(tails: [Tail]) -> Set<u32> { Set.of(tails.map(tail => tail.place.block)) }
@@ -259,6 +276,12 @@ test "any steps keep the rules" (layout: SmallLayout, steps: List<Step>) {
   world.check_nothing_is_left_after_removing_all()
 }
 
+test "any steps keep the rules with the default layout" (steps: List<Step>) {
+  var world = World.new(Layout {})
+  for step in steps { world.take_step(step) }
+  world.check_nothing_is_left_after_removing_all()
+}
+
 // Generated lists are short, and seldom crowd a block or fill a store. These runs do both.
 test "long, crowded runs keep the rules" {
   set_time_limit(120s)
@@ -268,15 +291,41 @@ test "long, crowded runs keep the rules" {
   for _ in 0..600 {
     file = u8(rng.below(256))
     size = u8(rng.below(if rng.chance(0.8) { block_size / 2 + 2 } else { 3 * block_size }))
-    world.take_step(match rng.below(16) {
-      0..=4 => :append(file, size)
-      5..=6 => :truncate(file, size)
-      7..=9 => :open(file)
-      10..=13 => :close(file)
-      _ if rng.below(20) < world.files.size => :remove(file)
-      else => if rng.chance(0.5) { :add(size) } else { :create }
-    })
+    world.take_step(world.random_step(edit rng, file, :bytes(size)))
   }
 
   world.check_nothing_is_left_after_removing_all()
+}
+
+test "long, crowded runs keep the rules with large blocks" {
+  set_time_limit(120s)
+  (block_size, record_capacity) = each((1000, 500), (4096, 128), (65_535, 0), (65_536, 700))
+  var world = World.new(Layout { block_size, record_capacity, max_blocks: each(1, 5, 1000) })
+  var rng = random.new(each(0..2))
+  for _ in 0..600 {
+    file = u8(rng.below(256))
+    nudge = if rng.chance(0.5) { 0 } else { rng.below(5) - 2 }
+    size: Amount = match rng.below(8) {
+      0 => :bytes(u8(rng.below(256)))
+      1 => :near_record(nudge)
+      2 => :near_eighths_of_block(rng.below(25), nudge)
+      else => :near_eighths_of_block(rng.below(5), nudge)
+    }
+
+    world.take_step(world.random_step(edit rng, file, size))
+  }
+
+  world.check_nothing_is_left_after_removing_all()
+}
+
+// Removing gets likelier as files are added, so there are never more than 20.
+fn World.random_step(self, edit rng: random.Rng, file: u8, size: Amount) -> Step {
+  match rng.below(16) {
+    0..=4 => :append(file, size)
+    5..=6 => :truncate(file, size)
+    7..=9 => :open(file)
+    10..=13 => :close(file)
+    _ if rng.below(20) < @files.size => :remove(file)
+    else => if rng.chance(0.5) { :add(size) } else { :create }
+  }
 }
