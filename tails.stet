@@ -4,7 +4,6 @@
 pub module
 
 import ./core/disk
-import ./core/packer
 import ./core/report
 import ./core/space { Record, Space }
 
@@ -38,7 +37,7 @@ Problem is Shown {
 }
 
 // Where a tail starts: the number of a shared block, and an offset in it.
-pub type Place = packer.Place
+pub type Place = disk.Place
 
 // How a file is stored.
 // - `in_record`: it holds no block.

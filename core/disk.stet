@@ -9,6 +9,8 @@ pub const block_limit = 1 << 32
 pub type BlockCount = Int where 0 <= it <= block_limit
 pub type Block = u32
 
+pub data Place { block: Block, offset: Size }
+
 pub type Disk {
   pub readonly block_size: BlockSize,
   max_blocks: BlockCount,
@@ -27,9 +29,6 @@ pub fn Disk.used_blocks(self) -> Int { @touched - @released.size }
 
 pub fn Disk.free_blocks(self) -> Int { @max_blocks - @used_blocks() }
 
-// Returns where a block starts in `bytes`.
-pub fn Disk.address(self, block: Block) -> Int { Int(block) * @block_size }
-
 // Hands out the block that was released last, which is the likeliest to be in the cache.
 pub fn Disk.allocate(edit self) -> Block {
   require @free_blocks() > 0
@@ -43,14 +42,27 @@ pub fn Disk.allocate(edit self) -> Block {
 // The block keeps its bytes until they're written over, so they can still be moved out of it.
 pub fn Disk.release(edit self, block: Block) { @released.push(block) }
 
-pub fn Disk.write(edit self, address: Int, bytes: [u8]) {
-  require 0 <= address <= @bytes.size - bytes.size
-  claim @bytes == old @bytes[..address] + bytes + old @bytes[address + bytes.size..]
+pub fn Disk.read(self, place: Place, size: Size) -> [u8] {
+  from self
 
+  address = @address(place)
+  @bytes[address..address + size]
+}
+
+pub fn Disk.write(edit self, place: Place, bytes: [u8]) {
+  spec start = (old self).address(place)
+
+  require @address(place) <= @bytes.size - bytes.size
+  claim @bytes == old @bytes[..start] + bytes + old @bytes[start + bytes.size..]
+
+  address = @address(place)
   @bytes[address..address + bytes.size].copy_from(bytes)
 }
 
 // The two ranges may overlap.
-pub fn Disk.move(edit self, source: Int, target: Int, size: Size) {
-  @bytes.copy_items(source, target, size)
+pub fn Disk.move(edit self, source: Place, target: Place, size: Size) {
+  @bytes.copy_items(@address(source), @address(target), size)
 }
+
+// Returns where a place is in `bytes`.
+fn Disk.address(self, place: Place) -> Int { Int(place.block) * @block_size + place.offset }

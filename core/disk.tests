@@ -1,3 +1,5 @@
+fn at(block: Block, offset: Size = 0) -> Place { Place { block, offset } }
+
 test "blocks are handed out until the limit, and reused once they're released" {
   var disk = Disk.new(8, 2)
   first = disk.allocate()
@@ -18,18 +20,18 @@ test "the largest disk takes no memory until it's used" {
 
 test "a write changes only its own bytes" {
   var disk = Disk.new(4, 2)
-  disk.write(disk.address(disk.allocate()), "abcd")
+  disk.write(at(disk.allocate()), "abcd")
   second = disk.allocate()
-  disk.write(disk.address(second), "efgh")
-  disk.write(disk.address(second) + 1, "XY")
+  disk.write(at(second), "efgh")
+  disk.write(at(second, 1), "XY")
   expect disk.bytes == "abcdeXYh".bytes
 }
 
 test "bytes can be moved onto themselves in either direction" {
   var disk = Disk.new(8, 1)
-  disk.write(disk.address(disk.allocate()), "abcdefgh")
-  disk.move(0, 2, 5)
+  disk.write(at(disk.allocate()), "abcdefgh")
+  disk.move(at(0), at(0, 2), 5)
   expect disk.bytes == "ababcdeh".bytes
-  disk.move(2, 1, 5)
+  disk.move(at(0, 2), at(0, 1), 5)
   expect disk.bytes == "aabcdeeh".bytes
 }

@@ -7,12 +7,10 @@
 // tails.
 
 import bitset { BitSet }
-import ./disk { Block, BlockSize }
+import ./disk { Block, BlockSize, Place }
 
 // A tail keeps its id and its place until it's removed.
 pub type PieceId = u32
-
-pub data Place { block: Block, offset: Size }
 
 // This piece ends every list. It's never a gap, and its own links mean nothing, so they can be
 // written without testing for the end.

@@ -1,6 +1,6 @@
 // Decides where each file's bytes lie, and moves them as the file grows and shrinks.
 
-import ./disk { Block, BlockCount, BlockSize, Disk }
+import ./disk { Block, BlockCount, BlockSize, Disk, Place }
 import ./packer { Packer, PieceId }
 
 // Says where one file's bytes are. They fill its own blocks in order, and the rest are in its
@@ -51,8 +51,7 @@ pub fn Space.run_at(self, record: Record, offset: Size) -> [u8] {
     return @rooms[record.room + offset..record.room + record.size]
   }
 
-  address = @address_of(record, offset)
-  @disk.bytes[address..address + min(record.size - offset, @left_in_block(offset))]
+  @disk.read(@place_of(record, offset), min(record.size - offset, @left_in_block(offset)))
 }
 
 // Says whether there's room for a new file of this size.
@@ -131,7 +130,7 @@ fn Space.choose_ending(self, record: Record, size: Size, wanted: Ending) -> Endi
 fn Space.make_room(edit self, edit record: Record, size: Size, ending: Ending) {
   was_inline = record.is_inline()
   tail_start = record.blocks.size * @disk.block_size
-  source = record.tail.map(tail => @address_of_tail(tail))
+  source = record.tail.map(tail => @packer.place_of(tail))
 
   // Releasing a tail leaves its bytes, and nothing is written until they've been moved.
   @release_tail(edit record)
@@ -146,9 +145,9 @@ fn Space.make_room(edit self, edit record: Record, size: Size, ending: Ending) {
   }
 
   if was_inline {
-    @disk.write(@address_of(record, 0), @rooms[record.room..record.room + record.size])
-  } else if source is some(address) {
-    @disk.move(address, @address_of(record, tail_start), record.size - tail_start)
+    @disk.write(@place_of(record, 0), @rooms[record.room..record.room + record.size])
+  } else if source is some(place) {
+    @disk.move(place, @place_of(record, tail_start), record.size - tail_start)
   }
 }
 
@@ -157,7 +156,7 @@ fn Space.pack_last_block(edit self, edit record: Record) {
   tail_size = record.size % @disk.block_size
   block = record.blocks.pop() else panic("the file has a last block")
   if @packer.add_to_best_gap(tail_size) is some(tail) {
-    @disk.move(@disk.address(block), @address_of_tail(tail), tail_size)
+    @disk.move(Place { block, offset: 0 }, @packer.place_of(tail), tail_size)
     @disk.release(block)
     record.tail = tail
   } else {
@@ -176,8 +175,7 @@ fn Space.release_tail(edit self, edit record: Record) {
 
 fn Space.move_into_record(edit self, edit record: Record) {
   size = record.size
-  address = @address_of(record, 0)
-  @rooms[record.room..record.room + size].copy_from(@disk.bytes[address..address + size])
+  @rooms[record.room..record.room + size].copy_from(@disk.read(@place_of(record, 0), size))
   @truncate(edit record, 0)
   record.size = size
 }
@@ -189,25 +187,20 @@ fn Space.write_at_end(edit self, edit record: Record, bytes: [u8]) {
     decreases rest.size
 
     count = min(rest.size, @left_in_block(record.size))
-    @disk.write(@address_of(record, record.size), rest[..count])
+    @disk.write(@place_of(record, record.size), rest[..count])
     record.size += count
     rest = rest[count..]
   }
 }
 
 // Returns where on the disk the file's byte at `offset` belongs.
-fn Space.address_of(self, record: Record, offset: Size) -> Int {
+fn Space.place_of(self, record: Record, offset: Size) -> Place {
   start = match record.blocks.get(offset / @disk.block_size) {
-    some(block) => @disk.address(block)
-    none => @address_of_tail(record.tail else panic("what's past the blocks is in the tail"))
+    some(block) => Place { block, offset: 0 }
+    none => @packer.place_of(record.tail else panic("what's past the blocks is in the tail"))
   }
 
-  start + offset % @disk.block_size
-}
-
-fn Space.address_of_tail(self, tail: PieceId) -> Int {
-  place = @packer.place_of(tail)
-  @disk.address(place.block) + place.offset
+  Place { block: start.block, offset: start.offset + offset % @disk.block_size }
 }
 
 fn Space.left_in_block(self, offset: Size) -> Int { @disk.block_size - offset % @disk.block_size }
