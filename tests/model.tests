@@ -282,6 +282,25 @@ test "any steps keep the rules with the default layout" (steps: List<Step>) {
   world.check_nothing_is_left_after_removing_all()
 }
 
+// Random runs seldom have another file take just the space that one has given up.
+test "a file that's cut down and grows again keeps the rules, at every small size" {
+  max_blocks = each(1..=3)
+  first = each(0..=9)
+  for kept in 0..=first {
+    for other in 0..=7 {
+      for added in 0..=5 {
+        var world = World.new(Layout { block_size: 4, record_capacity: 2, max_blocks })
+        world.take_step(:add(:bytes(u8(first))))
+        world.take_step(:open(0))
+        world.take_step(:truncate(0, :bytes(u8(kept))))
+        world.take_step(:add(:bytes(u8(other))))
+        world.take_step(:append(0, :bytes(u8(added))))
+        world.take_step(:close(0))
+      }
+    }
+  }
+}
+
 // Generated lists are short, and seldom crowd a block or fill a store. These runs do both.
 test "long, crowded runs keep the rules" {
   set_time_limit(120s)
