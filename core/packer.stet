@@ -6,6 +6,8 @@
 // are linked too, and a bit set says which sizes there are. So no call depends on the number of
 // tails.
 
+part proofs/packer
+
 import bitset { BitSet }
 import ./disk { Block, BlockSize, Place }
 
@@ -16,12 +18,16 @@ pub type PieceId = u32
 // written without testing for the end.
 const nothing: PieceId = 0
 
+// An unused piece is in no block, and its other fields mean nothing.
+type Kind = unused | tail | gap
+
 // A shared block always has a tail, and a tail is less than a block, so no piece fills one.
 type Piece {
   block: Block = 0,
   offset: u16 = 0,
   size: u16 = 0,
-  is_gap: Bool = false,
+  kind: Kind = :unused,
+  listed_at: ProofOnly<Listings> = proof_only(Listings {}),
 
   // Its neighbors in the block.
   before: PieceId = nothing,
@@ -33,18 +39,27 @@ type Piece {
 }
 
 pub type Packer {
-  block_size: BlockSize,
+  pub readonly block_size: BlockSize,
   pieces: List<Piece>,
   vacant: List<PieceId> = [],
 
   // For each size, the first gap in its list.
   first_gap: List<PieceId>,
   gap_sizes: BitSet,
+  listings: ProofOnly<Listings> = proof_only(Listings {}),
 
+  // How many blocks are shared, and which.
   pub readonly shared_blocks: Size = 0,
+  pub readonly shared: ProofOnly<SpecSet<Block>> = proof_only(SpecSet<Block>()),
 }
+  claim every method { @block_size == old @block_size }
+  claim every pub method { @is_valid() }
 
 pub fn Packer.new(block_size: BlockSize) -> Packer {
+  claim result.is_valid() and result.block_size == block_size and result.shared_blocks == 0
+  claim every id: PieceId { not result.is_tail(id) }
+  claim every block: Block { not result.is_shared(block) }
+
   Packer {
     block_size,
     pieces: [Piece {}],
@@ -58,7 +73,13 @@ pub fn Packer.place_of(self, tail: PieceId) -> Place {
 }
 
 // Says whether a tail is the only one in its block.
-pub fn Packer.is_alone(self, tail: PieceId) -> Bool { @size_with_gaps(tail) == @block_size }
+pub fn Packer.is_alone(self, tail: PieceId) -> Bool {
+  proved require @is_valid() and @is_tail(tail)
+  claim result == not @has_neighbor(tail)
+
+  proof alone_if_it_spans_the_block(self, tail)
+  @size_with_gaps(tail) == @block_size
+}
 
 // Says whether a gap would have `size` bytes, once the tail `without` had been removed.
 pub fn Packer.has_gap(self, size: Size, without: PieceId?) -> Bool {
@@ -85,9 +106,21 @@ pub fn Packer.has_gap(self, size: Size, without: PieceId?) -> Bool {
 // Puts a tail at the start of the smallest gap that it fits, if there is one.
 pub fn Packer.add_to_best_gap(edit self, size: Size) -> PieceId? {
   require size > 0
+  proved require @is_valid()
+  claim identical(@shared, old @shared) and @shared_blocks == old @shared_blocks
+  claim if result is some(tail) {
+    @has_added(old self, tail, size)
+      and (old self).is_best_gap(tail, size)
+      and @starts_as_in(old self, tail)
+  } else {
+    identical(self, old self) and every id: PieceId { not @fits(id, size) }
+  }
+
+  proof gaps_have_their_bits(self)
 
   tail = @first_gap[try @gap_sizes.first_from(size)]
   @unlist_gap(tail)
+  @pieces[tail].kind = :tail
   @shrink(tail, size)
   tail
 }
@@ -95,16 +128,30 @@ pub fn Packer.add_to_best_gap(edit self, size: Size) -> PieceId? {
 // Starts to share a block, with a tail at its start.
 pub fn Packer.add_to_new_block(edit self, block: Block, size: Size) -> PieceId {
   require 0 < size < @block_size
+  proved require @is_valid() and not @is_shared(block)
+  claim @has_added(old self, result, size)
+    and @block_of(result) == block
+    and @offset_of(result) == 0
+  claim every other: Block {
+    @is_shared(other) == (other == block or (old self).is_shared(other))
+  }
 
-  tail = @link(Piece { block, size: u16(size) })
-  @add_gap_after(tail, @block_size - size)
+  claim @shared_blocks == old @shared_blocks + 1
+
+  tail = @link(Piece { block, size: u16(size), kind: :tail })
   @shared_blocks += 1
+  @shared = proof_only(@shared.with_key(block))
+  @add_gap_after(tail, @block_size - size)
   tail
 }
 
 // Keeps the first `size` bytes of a tail, where they are.
 pub fn Packer.shrink(edit self, tail: PieceId, size: Size) {
   require 0 < size <= @pieces[tail].size
+  proved require @is_valid() and @is_tail(tail)
+  claim @is_tail(tail) and @size_of(tail) == size and @starts_as_in(old self, tail)
+  claim @has_same_tails(old self, except: tail)
+  claim identical(@shared, old @shared) and @shared_blocks == old @shared_blocks
 
   freed = @pieces[tail].size - size
   @pieces[tail].size = u16(size)
@@ -113,19 +160,34 @@ pub fn Packer.shrink(edit self, tail: PieceId, size: Size) {
 
 // Removes a tail. If it was the last in its block, returns that block, which is no longer shared.
 pub fn Packer.remove(edit self, tail: PieceId) -> Block? {
+  spec block = (old self).block_of(tail)
+
+  proved require @is_valid() and @is_tail(tail)
+  claim not @is_tail(tail) and @has_same_tails(old self, except: tail)
+  claim if (old self).has_neighbor(tail) { result is none } else { result == block }
+  claim every other: Block {
+    @is_shared(other) == (result != other and (old self).is_shared(other))
+  }
+
+  claim @shared_blocks == old @shared_blocks - Int(result is not none)
+
+  proof alone_if_it_spans_the_block(self, tail)
   before = @absorb(@pieces[tail].before)
   after = @absorb(@pieces[tail].after)
   edit piece = @pieces[tail]
   size = before + piece.size + after
   if size == @block_size {
+    piece.kind = :unused
     @vacant.push(tail)
     @shared_blocks -= 1
+    @shared = proof_only(@shared.without(block))
     return piece.block
   }
 
   piece.offset -= u16(before)
   piece.size = u16(size)
   @list_gap(tail)
+  proof merging_keeps_the_tiling(self, old self, tail)
   none
 }
 
@@ -135,11 +197,17 @@ fn Packer.size_with_gaps(self, tail: PieceId) -> Int {
 }
 
 fn Packer.gap_size(self, id: PieceId) -> Size {
-  if @pieces[id].is_gap { @pieces[id].size } else { 0 }
+  if @pieces[id].kind is :gap { @pieces[id].size } else { 0 }
 }
 
 // Marks the `size` bytes that follow a tail as free, together with any gap that follows them.
 fn Packer.add_gap_after(edit self, tail: PieceId, size: Size) {
+  proved require @lists_are_valid() and @vacant_is_valid() and @is_tail(tail)
+  proved require size > 0 and @tiles_blocks(tail, size)
+  claim @lists_are_valid() and @vacant_is_valid() and @tiles_blocks(nothing, 0)
+  claim @has_same_tails(old self, except: nothing)
+  claim identical(@shared, old @shared) and @shared_blocks == old @shared_blocks
+
   merged_size = size + @absorb(@pieces[tail].after)
   piece = @pieces[tail]
   gap = @link(Piece {
@@ -155,8 +223,19 @@ fn Packer.add_gap_after(edit self, tail: PieceId, size: Size) {
 
 // If this piece is a gap, deletes it and returns its size, for a neighbor to take over.
 fn Packer.absorb(edit self, id: PieceId) -> Size {
+  spec gap = (old self).piece(id)
+
+  proved require @lists_are_valid() and @vacant_is_valid()
+  claim @lists_are_valid() and @vacant_is_valid()
+  claim identical(@shared, old @shared) and @shared_blocks == old @shared_blocks
+  claim if gap.kind is :gap {
+    result == gap.size and @has_unlinked(old self, id)
+  } else {
+    result == 0 and identical(self, old self)
+  }
+
   piece = @pieces[id]
-  if not piece.is_gap { return 0 }
+  if piece.kind is not :gap { return 0 }
 
   @unlist_gap(id)
   @pieces[piece.before].after = piece.after
@@ -167,6 +246,14 @@ fn Packer.absorb(edit self, id: PieceId) -> Size {
 
 // Stores a piece, between the neighbors that it names.
 fn Packer.link(edit self, piece: Piece) -> PieceId {
+  proved require @lists_are_valid() and @vacant_is_valid() and piece.kind is not :gap
+  proved require piece.before == nothing or @is_live(piece.before)
+  proved require piece.after == nothing or @is_live(piece.after)
+  claim @lists_are_valid() and @vacant_is_valid()
+  claim identical(@shared, old @shared) and @shared_blocks == old @shared_blocks
+  claim nothing < result < @pieces.size and not @vacant.has(result)
+  claim (old self).piece(result).kind is :unused and @has_linked(old self, result, piece)
+
   id = @vacant.pop() else {
     @pieces.push(Piece {})
     PieceId(@pieces.size - 1)
@@ -179,25 +266,104 @@ fn Packer.link(edit self, piece: Piece) -> PieceId {
 }
 
 fn Packer.list_gap(edit self, gap: PieceId) {
+  proved require @lists_are_valid()
+    and nothing < gap < @pieces.size
+    and @piece(gap).kind is not :gap
+  claim @lists_are_valid() and @only_kind_changed(old self, gap, :gap)
+
   edit piece = @pieces[gap]
   size = piece.size
   next = @first_gap[size]
-  piece.is_gap = true
+  piece.kind = :gap
   piece.previous_gap = nothing
   piece.next_gap = next
 
   @pieces[next].previous_gap = gap
   @first_gap[size] = gap
   @gap_sizes.add(size)
+  @pieces[gap].listed_at = proof_only(@listings)
+  @listings = proof_only(Listings { count: @listings.count + 1 })
 }
 
 fn Packer.unlist_gap(edit self, gap: PieceId) {
+  proved require @lists_are_valid() and @piece(gap).kind is :gap
+  claim @lists_are_valid() and @only_kind_changed(old self, gap, :unused)
+
   piece = @pieces[gap]
-  @pieces[gap].is_gap = false
+  @pieces[gap].kind = :unused
   @pieces[piece.previous_gap].next_gap = piece.next_gap
   @pieces[piece.next_gap].previous_gap = piece.previous_gap
   if piece.previous_gap == nothing {
     @first_gap[piece.size] = piece.next_gap
     if piece.next_gap == nothing { @gap_sizes.remove(piece.size) }
   }
+}
+
+// The claims above are written in these terms, and in those of proofs/packer.stet.
+
+pub spec fn Packer.is_valid(self) -> Bool {
+  opaque
+
+  @lists_are_valid()
+    and @vacant_is_valid()
+    and @tiles_blocks(nothing, 0)
+    and @shared_blocks == @shared.size()
+    and @shared_blocks_have_tails()
+}
+
+pub spec fn Packer.is_tail(self, id: PieceId) -> Bool { @piece(id).kind is :tail }
+pub spec fn Packer.block_of(self, id: PieceId) -> Block { @piece(id).block }
+pub spec fn Packer.offset_of(self, id: PieceId) -> Int { @piece(id).offset }
+pub spec fn Packer.size_of(self, id: PieceId) -> Int { @piece(id).size }
+pub spec fn Packer.is_shared(self, block: Block) -> Bool { @shared.has(block) }
+
+pub spec fn Packer.shared_blocks_have_tails(self) -> Bool {
+  every block: Block {
+    if @is_shared(block) {
+      any id: PieceId { @is_tail(id) and @block_of(id) == block }
+    }
+  }
+}
+
+// Whether there's another tail in this one's block.
+pub spec fn Packer.has_neighbor(self, tail: PieceId) -> Bool {
+  any id: PieceId { @are_neighbors(tail, id) }
+}
+
+spec fn Packer.are_neighbors(self, tail: PieceId, other: PieceId) -> Bool {
+  other != tail and @is_tail(other) and @block_of(other) == @block_of(tail)
+}
+
+// Whether a piece is a gap with room for `size` bytes.
+pub spec fn Packer.fits(self, id: PieceId, size: Int) -> Bool {
+  @piece(id).kind is :gap and @size_of(id) >= size
+}
+
+pub spec fn Packer.is_best_gap(self, gap: PieceId, size: Int) -> Bool {
+  @fits(gap, size) and every id: PieceId {
+    if @fits(id, size) { @size_of(gap) <= @size_of(id) }
+  }
+}
+
+pub spec fn Packer.starts_as_in(self, was: Packer, id: PieceId) -> Bool {
+  @block_of(id) == was.block_of(id) and @offset_of(id) == was.offset_of(id)
+}
+
+// Whether both have the same tails, with the same places and sizes, apart from one.
+pub spec fn Packer.has_same_tails(self, was: Packer, except: PieceId) -> Bool {
+  every id: PieceId {
+    if id != except and (@is_tail(id) or was.is_tail(id)) {
+      @is_tail(id)
+        and was.is_tail(id)
+        and @starts_as_in(was, id)
+        and @size_of(id) == was.size_of(id)
+    }
+  }
+}
+
+pub spec fn Packer.has_added(self, was: Packer, tail: PieceId, size: Int) -> Bool {
+  @is_tail(tail)
+    and not was.is_tail(tail)
+    and @size_of(tail) == size
+    and @has_same_tails(was, except: tail)
 }
