@@ -6,7 +6,7 @@
 // are linked too, and a bit set says which sizes there are. So no call depends on the number of
 // tails.
 
-part proofs/packer
+part proofs/packer, proofs/gaps
 
 import bitset { BitSet }
 import ./disk { Block, BlockSize, Place }
@@ -16,7 +16,7 @@ pub type PieceId = u32
 
 // This piece ends every list. It's never a gap, and its own links mean nothing, so they can be
 // written without testing for the end.
-const nothing: PieceId = 0
+pub const nothing: PieceId = 0
 
 // An unused piece is in no block, and its other fields mean nothing.
 type Kind = unused | tail | gap
@@ -83,21 +83,29 @@ pub fn Packer.is_alone(self, tail: PieceId) -> Bool {
 
 // Says whether a gap would have `size` bytes, once the tail `without` had been removed.
 pub fn Packer.has_gap(self, size: Size, without: PieceId?) -> Bool {
+  proved require @is_valid() and size > 0
+  proved require if without is some(tail) { @is_tail(tail) }
+  claim result == @has_room(size, without else nothing)
+
+  proof gaps_have_their_bits(self)
+  proof room_is_in_a_gap(self, size, without else nothing)
   tail = without else return @gap_sizes.first_from(size) is not none
   if not @is_alone(tail) {
     return @size_with_gaps(tail) >= size or @gap_sizes.first_from(size) is not none
   }
 
-  // The tail's block would go with it, and so would that block's gaps. It has at most two, so one
-  // of the first three in a list is elsewhere.
-  block = @pieces[tail].block
-  for gap_size in @gap_sizes.iter_from(size) {
-    var gap = @first_gap[gap_size]
-    for _ in 0..3 {
-      if gap == nothing { break }
-      if @pieces[gap].block != block { return true }
-      gap = @pieces[gap].next_gap
+  // The tail's block would go with it, and so would that block's gaps.
+  var least = size
+  while @gap_sizes.first_from(least) is some(gap_size) {
+    invariant least >= size
+    invariant every id: PieceId {
+      if @fits(id, size) and @size_of(id) < least { @block_of(id) == @block_of(tail) }
     }
+
+    decreases max(@block_size - least, 0)
+
+    if @has_gap_elsewhere(gap_size, tail) { return true }
+    least = gap_size + 1
   }
 
   false
@@ -107,6 +115,7 @@ pub fn Packer.has_gap(self, size: Size, without: PieceId?) -> Bool {
 pub fn Packer.add_to_best_gap(edit self, size: Size) -> PieceId? {
   require size > 0
   proved require @is_valid()
+  claim (result is not none) == (old self).has_room(size, nothing)
   claim identical(@shared, old @shared) and @shared_blocks == old @shared_blocks
   claim if result is some(tail) {
     @has_added(old self, tail, size)
@@ -117,7 +126,7 @@ pub fn Packer.add_to_best_gap(edit self, size: Size) -> PieceId? {
   }
 
   proof gaps_have_their_bits(self)
-
+  proof room_is_in_a_gap(self, size, nothing)
   tail = @first_gap[try @gap_sizes.first_from(size)]
   @unlist_gap(tail)
   @pieces[tail].kind = :tail
@@ -125,10 +134,10 @@ pub fn Packer.add_to_best_gap(edit self, size: Size) -> PieceId? {
   tail
 }
 
-// Starts to share a block, with a tail at its start.
+// Starts to share a block, with a tail at its start. That's only for a tail that fits in no gap.
 pub fn Packer.add_to_new_block(edit self, block: Block, size: Size) -> PieceId {
   require 0 < size < @block_size
-  proved require @is_valid() and not @is_shared(block)
+  proved require @is_valid() and not @is_shared(block) and not @has_room(size, nothing)
   claim @has_added(old self, result, size)
     and @block_of(result) == block
     and @offset_of(result) == 0
@@ -189,6 +198,26 @@ pub fn Packer.remove(edit self, tail: PieceId) -> Block? {
   @list_gap(tail)
   proof merging_keeps_the_tiling(self, old self, tail)
   none
+}
+
+// Says whether there's a gap of just this size outside a lone tail's block. That block has at most
+// two gaps, so it's enough to look at the first three in the list.
+fn Packer.has_gap_elsewhere(self, size: Size, tail: PieceId) -> Bool {
+  proved require @is_valid() and @is_tail(tail) and not @has_neighbor(tail) and size < @block_size
+  claim result == any id: PieceId { @is_gap_of(id, size) and @block_of(id) != @block_of(tail) }
+
+  proof three_gaps_are_enough(self, size, tail)
+  var gap = @first_gap[size]
+  for step in 0..3 {
+    invariant gap == @nth_gap(size, step) and (gap == nothing or @is_gap_of(gap, size))
+    invariant every n in 0..step { @block_of(@nth_gap(size, n)) == @block_of(tail) }
+
+    if gap == nothing { break }
+    if @pieces[gap].block != @pieces[tail].block { return true }
+    gap = @pieces[gap].next_gap
+  }
+
+  false
 }
 
 fn Packer.size_with_gaps(self, tail: PieceId) -> Int {
@@ -332,6 +361,26 @@ pub spec fn Packer.has_neighbor(self, tail: PieceId) -> Bool {
 
 spec fn Packer.are_neighbors(self, tail: PieceId, other: PieceId) -> Bool {
   other != tail and @is_tail(other) and @block_of(other) == @block_of(tail)
+}
+
+// Whether a block that has a tail also has `size` bytes in a row that no tail covers, if the tail
+// `without` isn't counted. This goes by the tails alone, and not by the gaps that the packer keeps.
+pub spec fn Packer.has_room(self, size: Int, without: PieceId) -> Bool {
+  opaque
+
+  any tail: PieceId {
+    tail != without
+      and @is_tail(tail)
+      and any offset: u16 { @is_free(@block_of(tail), offset, size, without) }
+  }
+}
+
+spec fn Packer.is_free(self, block: Block, offset: Int, size: Int, without: PieceId) -> Bool {
+  offset + size <= @block_size and every id: PieceId {
+    if id != without and @is_tail(id) and @block_of(id) == block {
+      offset + size <= @offset_of(id) or @offset_of(id) + @size_of(id) <= offset
+    }
+  }
 }
 
 // Whether a piece is a gap with room for `size` bytes.

@@ -1,0 +1,211 @@
+// Why the gaps that the packer lists are just the room that its tails leave. None of this is
+// compiled.
+
+part of packer
+
+// Whether a gap would fit `size` bytes once the tail `without`, if any, had been removed.
+spec fn Packer.would_fit(self, size: Int, without: PieceId) -> Bool {
+  if without == nothing {
+    return any id: PieceId { @fits(id, size) }
+  }
+
+  if @has_neighbor(without) {
+    return @span_of(without) >= size or any id: PieceId { @fits(id, size) }
+  }
+
+  any id: PieceId { @fits(id, size) and @block_of(id) != @block_of(without) }
+}
+
+proof fn room_is_in_a_gap(packer: Packer, size: Int, without: PieceId) {
+  require packer.is_valid(), size > 0, without == nothing or packer.is_tail(without)
+  claim packer.has_room(size, without) == packer.would_fit(size, without)
+
+  prove if packer.has_room(size, without) { packer.would_fit(size, without) } by {
+    unfold packer.has_room(size, without)
+    prove every tail: PieceId {
+      every offset: u16 {
+        if tail != without
+            and packer.is_tail(tail)
+            and packer.is_free(packer.block_of(tail), offset, size, without) {
+          packer.would_fit(size, without)
+        }
+      }
+    } by {
+      free_bytes_are_in_a_gap(packer, tail, offset, size, without)
+    }
+  }
+
+  prove every id: PieceId {
+    if packer.fits(id, size)
+        and (without == nothing
+          or packer.has_neighbor(without)
+          or packer.block_of(id) != packer.block_of(without)) {
+      packer.has_room(size, without)
+    }
+  } by {
+    gap_is_room(packer, id, size, without)
+  }
+
+  if without != nothing and packer.has_neighbor(without) and packer.span_of(without) >= size {
+    span_is_room(packer, size, without)
+  }
+}
+
+proof fn gap_is_room(packer: Packer, gap: PieceId, size: Int, without: PieceId) {
+  require packer.is_valid(), packer.fits(gap, size)
+  require without == nothing
+    or packer.has_neighbor(without)
+    or packer.block_of(gap) != packer.block_of(without)
+  claim packer.has_room(size, without)
+
+  prove packer.is_free(packer.block_of(gap), packer.piece(gap).offset, size, without)
+  prove packer.is_shared(packer.block_of(gap))
+  prove any tail: PieceId {
+    tail != without and packer.is_tail(tail) and packer.block_of(tail) == packer.block_of(gap)
+  }
+
+  free_bytes_are_room(packer, packer.block_of(gap), packer.piece(gap).offset, size, without)
+}
+
+proof fn span_is_room(packer: Packer, size: Int, tail: PieceId) {
+  require packer.is_valid(),
+    packer.is_tail(tail),
+    packer.has_neighbor(tail),
+    packer.span_of(tail) >= size
+  claim packer.has_room(size, tail)
+
+  span_meets_tails(packer, tail)
+  free_bytes_are_room(packer, packer.block_of(tail), u16(packer.span_start(tail)), size, tail)
+}
+
+proof fn free_bytes_are_room(
+  packer: Packer,
+  block: Block,
+  offset: u16,
+  size: Int,
+  without: PieceId,
+) {
+  require packer.is_free(block, offset, size, without)
+  require any tail: PieceId {
+    tail != without and packer.is_tail(tail) and packer.block_of(tail) == block
+  }
+
+  claim packer.has_room(size, without)
+}
+
+proof fn free_bytes_are_in_a_gap(
+  packer: Packer,
+  tail: PieceId,
+  offset: Int,
+  size: Int,
+  without: PieceId,
+) {
+  require packer.is_valid(), size > 0, without == nothing or packer.is_tail(without)
+  require tail != without, packer.is_tail(tail)
+  require offset >= 0, packer.is_free(packer.block_of(tail), offset, size, without)
+  claim packer.would_fit(size, without)
+
+  first = packer.piece_at(tail, offset)
+  if without != nothing and (first == without or packer.piece(first).after == without) {
+    prove packer.are_neighbors(without, tail)
+    span_meets_tails(packer, without)
+    prove packer.span_of(without) >= size
+  } else {
+    prove packer.fits(first, size)
+    prove packer.are_neighbors(without, tail) or packer.block_of(first) != packer.block_of(without)
+  }
+}
+
+// The piece that covers an offset, found by following the links from any piece in its block.
+spec fn Packer.piece_at(self, id: PieceId, offset: Int) -> PieceId {
+  require @tiles_blocks(nothing, 0), @is_live(id), 0 <= offset < @block_size
+  decreases max(max(@offset_of(id) - offset, offset + 1 - @end_of(id, nothing, 0)), 0)
+  claim @is_live(result) and @block_of(result) == @block_of(id)
+  claim @offset_of(result) <= offset < @end_of(result, nothing, 0)
+
+  if offset < @offset_of(id) { return @piece_at(@piece(id).before, offset) }
+  if offset >= @end_of(id, nothing, 0) { return @piece_at(@piece(id).after, offset) }
+  id
+}
+
+// Removing a tail leaves just the room that was counted without it.
+pub proof fn room_goes_by_tails(packer: Packer, was: Packer, gone: PieceId, size: Int) {
+  require packer.block_size == was.block_size, packer.has_same_tails(was, except: gone)
+  require not packer.is_tail(gone), not packer.is_tail(nothing)
+  claim packer.has_room(size, nothing) == was.has_room(size, gone)
+
+  prove every block: Block {
+    every offset: u16 {
+      packer.is_free(block, offset, size, nothing) == was.is_free(block, offset, size, gone)
+    }
+  }
+}
+
+spec fn Packer.is_gap_of(self, id: PieceId, size: Int) -> Bool {
+  @piece(id).kind is :gap and @size_of(id) == size
+}
+
+// A gap in the list for this size, counting from 0, or `nothing` past its end.
+spec fn Packer.nth_gap(self, size: Int, n: Int) -> PieceId {
+  if n <= 0 { return @first_gap.get(size) else nothing }
+  previous = @nth_gap(size, n - 1)
+  if previous == nothing { nothing } else { @piece(previous).next_gap }
+}
+
+// Either a gap is one of the first two in its list, or the list has a third.
+proof fn gap_is_reached(packer: Packer, id: PieceId, size: Int) {
+  require packer.lists_are_valid(), packer.is_gap_of(id, size)
+  decreases packer.listings.count - packer.piece(id).listed_at.count
+  claim id == packer.nth_gap(size, 0)
+    or id == packer.nth_gap(size, 1)
+    or packer.nth_gap(size, 2) != nothing
+
+  if packer.piece(id).previous_gap != nothing {
+    gap_is_reached(packer, packer.piece(id).previous_gap, size)
+  }
+}
+
+proof fn gap_is_beside_a_lone_tail(packer: Packer, id: PieceId, tail: PieceId) {
+  require packer.is_valid(), packer.is_tail(tail), not packer.has_neighbor(tail)
+  claim if packer.piece(id).kind is :gap and packer.block_of(id) == packer.block_of(tail) {
+    id == packer.piece(tail).before or id == packer.piece(tail).after
+  }
+
+  prove not packer.are_neighbors(tail, packer.piece(id).before)
+  prove not packer.are_neighbors(tail, packer.piece(id).after)
+}
+
+proof fn three_gaps_are_enough(packer: Packer, size: Int, tail: PieceId) {
+  spec block = packer.block_of(tail)
+  spec first = packer.nth_gap(size, 0)
+  spec second = packer.nth_gap(size, 1)
+  spec third = packer.nth_gap(size, 2)
+
+  require packer.is_valid(), packer.is_tail(tail), not packer.has_neighbor(tail)
+
+  claim if third == nothing {
+    every id: PieceId {
+      if packer.is_gap_of(id, size) { id == first or id == second }
+    }
+  } else {
+    packer.block_of(first) != block
+      or packer.block_of(second) != block
+      or packer.block_of(third) != block
+  }
+
+  if third == nothing {
+    prove every id: PieceId {
+      if packer.is_gap_of(id, size) { id == first or id == second }
+    } by {
+      gap_is_reached(packer, id, size)
+    }
+  } else {
+    prove packer.is_gap_of(first, size)
+      and packer.is_gap_of(second, size)
+      and packer.is_gap_of(third, size)
+    prove first != second and second != third and first != third
+    gap_is_beside_a_lone_tail(packer, first, tail)
+    gap_is_beside_a_lone_tail(packer, second, tail)
+    gap_is_beside_a_lone_tail(packer, third, tail)
+  }
+}
