@@ -333,6 +333,10 @@ fn Packer.unlist_gap(edit self, gap: PieceId) {
 pub spec fn Packer.is_valid(self) -> Bool {
   opaque
 
+  claim if result {
+    @tails_are_apart() and @shared_blocks_have_tails() and not @is_tail(nothing)
+  }
+
   @lists_are_valid()
     and @vacant_is_valid()
     and @tiles_blocks(nothing, 0)

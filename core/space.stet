@@ -1,7 +1,7 @@
 // Decides where each file's bytes lie, and moves them as the file grows and shrinks.
 
 import ./disk { Block, BlockCount, BlockSize, Disk, Place }
-import ./packer { Packer, PieceId }
+import ./packer { Packer, PieceId, nothing }
 
 // Says where one file's bytes are. They fill its own blocks in order, and the rest are in its
 // packed tail. If it has neither, they're in the record's room.
@@ -32,11 +32,24 @@ pub type Space {
 
 pub fn Space.new(block_size: BlockSize, record_capacity: Size, max_blocks: BlockCount) -> Space {
   require record_capacity < block_size
+  claim result.is_valid() and result.disk.used_blocks() == 0 and result.packer.shared_blocks == 0
+  claim every block: Block { not result.disk.is_used(block) }
+  claim every id: PieceId { not result.packer.is_tail(id) }
 
   Space { disk: Disk.new(block_size, max_blocks), packer: Packer.new(block_size), record_capacity }
 }
 
 pub fn Space.new_record(edit self) -> Record {
+  claim identical(@disk, old @disk)
+    and identical(@packer, old @packer)
+    and @has_same_layout(old self)
+  claim @holds(result) and result.size == 0 and result.is_inline()
+  claim every other: Record {
+    if (old self).holds(other) {
+      @holds(other) and @are_apart(other, result) and @are_apart(result, other)
+    }
+  }
+
   room = @rooms.size
   @rooms.grow_by(@record_capacity, 0)
   Record { room }
@@ -56,12 +69,25 @@ pub fn Space.run_at(self, record: Record, offset: Size) -> [u8] {
 
 // Says whether there's room for a new file of this size.
 pub fn Space.can_add(self, size: Size) -> Bool {
+  proved require @is_valid()
+  claim result == @has_room_for(size, 0, none)
+
   size <= @record_capacity or @choose_ending(Record { room: 0 }, size, :shared_block) is not none
 }
 
 // Returns false, and changes nothing, if there's no room. If the tail needs a new place, it goes
 // where `wanted` says whenever it can.
 pub fn Space.append(edit self, edit record: Record, bytes: [u8], wanted: Ending) -> Bool {
+  proved require @is_valid() and @holds(record)
+  claim @is_valid() and @holds(record) and @spares_others(old self, record, old record)
+  claim result
+    == (bytes.is_empty()
+      or (old self).has_room_for(
+        old record.size + bytes.size,
+        old record.blocks.size,
+        old record.tail,
+      ))
+  claim if result { record.size == old record.size + bytes.size }
   claim result or (identical(self, old self) and identical(record, old record))
 
   if bytes.is_empty() { return true }
@@ -87,22 +113,24 @@ pub fn Space.append(edit self, edit record: Record, bytes: [u8], wanted: Ending)
 // Cuts the file to `size`, and gives back the space that it no longer needs. No bytes move.
 pub fn Space.truncate(edit self, edit record: Record, size: Size) {
   require size <= record.size
+  proved require @is_valid() and @holds(record)
+  claim @is_valid() and @holds(record) and @spares_others(old self, record, old record)
+  claim record.size == size and (size > 0 or record.is_inline())
 
   if record.tail is some(tail) {
     tail_size = size - record.blocks.size * @disk.block_size
     if tail_size > 0 { @packer.shrink(tail, tail_size) } else { @release_tail(edit record) }
   }
 
-  block_count = size.ceil_div(@disk.block_size)
-  while record.blocks.size > block_count and record.blocks.pop() is some(block) {
-    @disk.release(block)
-  }
-
+  @release_blocks(edit record, size.ceil_div(@disk.block_size))
   record.size = size
 }
 
 // Puts the file in its smallest form. This never needs a free block.
 pub fn Space.settle(edit self, edit record: Record) {
+  proved require @is_valid() and @holds(record)
+  claim @is_valid() and @holds(record) and @spares_others(old self, record, old record)
+  claim record.blocks.size == record.size / @disk.block_size
   claim record.size == old record.size
   claim if record.size <= @record_capacity { record.is_inline() }
 
@@ -116,6 +144,10 @@ pub fn Space.settle(edit self, edit record: Record) {
 
 // Decides where a file that grows to `size` will end, or returns none if there's no room.
 fn Space.choose_ending(self, record: Record, size: Size, wanted: Ending) -> Ending? {
+  proved require @is_valid() and if record.tail is some(tail) { @packer.is_tail(tail) }
+  proved require size > @record_capacity
+  claim (result is not none) == @has_room_for(size, record.blocks.size, record.tail)
+
   tail_size = size % @disk.block_size
   frees_block = record.tail is some(tail) and @packer.is_alone(tail)
   spare = @disk.free_blocks() + Int(frees_block) + record.blocks.size - size / @disk.block_size
@@ -128,22 +160,17 @@ fn Space.choose_ending(self, record: Record, size: Size, wanted: Ending) -> Endi
 // Gives the file space for `size` bytes, and moves into it whatever was in its record or its packed
 // tail. `choose_ending` has checked that there's enough.
 fn Space.make_room(edit self, edit record: Record, size: Size, ending: Ending) {
+  proved require @is_valid() and @holds(record)
+  proved require size > record.size and size > record.blocks.size * @disk.block_size
+  claim @is_valid() and @owns(record) and @spares_others(old self, record, old record)
+  claim @is_shaped_for(record, size) and not record.is_inline() and record.size == old record.size
+
   was_inline = record.is_inline()
   tail_start = record.blocks.size * @disk.block_size
   source = record.tail.map(tail => @packer.place_of(tail))
 
   // Releasing a tail leaves its bytes, and nothing is written until they've been moved.
-  @release_tail(edit record)
-  while record.blocks.size < size / @disk.block_size { record.blocks.push(@disk.allocate()) }
-
-  tail_size = size % @disk.block_size
-  if tail_size > 0 {
-    match ending {
-      :own_block => record.blocks.push(@disk.allocate())
-      :shared_block => record.tail = @place_tail(tail_size)
-    }
-  }
-
+  @reshape(edit record, size, ending)
   if was_inline {
     @disk.write(@place_of(record, 0), @rooms[record.room..record.room + record.size])
   } else if source is some(place) {
@@ -151,8 +178,57 @@ fn Space.make_room(edit self, edit record: Record, size: Size, ending: Ending) {
   }
 }
 
+// Trades the file's packed tail, if it has one, for the space that `size` bytes need.
+fn Space.reshape(edit self, edit record: Record, size: Size, ending: Ending) {
+  proved require @is_valid() and @owns(record) and size > record.blocks.size * @disk.block_size
+  claim @is_valid() and @owns(record) and @spares_others(old self, record, old record)
+  claim @is_shaped_for(record, size) and not record.is_inline() and record.size == old record.size
+  claim (old record.blocks).is_prefix_of(record.blocks)
+
+  @release_tail(edit record)
+  tail_size = size % @disk.block_size
+  @add_blocks(edit record, size / @disk.block_size + Int(tail_size > 0 and ending is :own_block))
+  if tail_size > 0 and ending is :shared_block { @place_tail(edit record, tail_size) }
+}
+
+// Gives the file more blocks of its own, until it has `count`.
+fn Space.add_blocks(edit self, edit record: Record, count: Int) {
+  proved require @is_valid() and @owns(record) and record.blocks.size <= count
+  claim @is_valid() and @owns(record) and @spares_others(old self, record, old record)
+  claim record.blocks.size == count and (old record.blocks).is_prefix_of(record.blocks)
+
+  while record.blocks.size < count {
+    invariant @is_valid() and @owns(record) and @spares_others(old self, record, old record)
+    invariant record.blocks.size <= count and (old record.blocks).is_prefix_of(record.blocks)
+
+    record.blocks.push(@disk.allocate())
+  }
+}
+
+// Frees all but the first `count` of the file's own blocks.
+fn Space.release_blocks(edit self, edit record: Record, count: Size) {
+  proved require @is_valid() and @owns(record)
+  claim @is_valid() and @owns(record) and @spares_others(old self, record, old record)
+  claim record.blocks.size == min(count, old record.blocks.size)
+    and record.blocks.is_prefix_of(old record.blocks)
+
+  while record.blocks.size > count and record.blocks.pop() is some(block) {
+    invariant @is_valid() and @owns(record) and @spares_others(old self, record, old record)
+    invariant record.blocks.size >= min(count, old record.blocks.size)
+      and record.blocks.is_prefix_of(old record.blocks)
+
+    @disk.release(block)
+  }
+}
+
 // Moves the bytes of a partly filled last block to a gap. If none fits, that block becomes shared.
 fn Space.pack_last_block(edit self, edit record: Record) {
+  proved require @is_valid()
+    and @holds(record)
+    and record.size < record.blocks.size * @disk.block_size
+  claim @is_valid() and @holds(record) and @spares_others(old self, record, old record)
+  claim record.size == old record.size and record.tail is not none
+
   tail_size = record.size % @disk.block_size
   block = record.blocks.pop() else panic("the file has a last block")
   if @packer.add_to_best_gap(tail_size) is some(tail) {
@@ -164,16 +240,33 @@ fn Space.pack_last_block(edit self, edit record: Record) {
   }
 }
 
-fn Space.place_tail(edit self, size: Size) -> PieceId {
-  @packer.add_to_best_gap(size) else { @packer.add_to_new_block(@disk.allocate(), size) }
+fn Space.place_tail(edit self, edit record: Record, size: Size) {
+  proved require @is_valid() and @owns(record) and record.tail is none
+  claim @is_valid() and @owns(record) and @spares_others(old self, record, old record)
+  claim record.tail is some(tail) and @packer.size_of(tail) == size
+
+  record.tail = @packer.add_to_best_gap(size) else {
+    @packer.add_to_new_block(@disk.allocate(), size)
+  }
 }
 
 fn Space.release_tail(edit self, edit record: Record) {
+  proved require @is_valid() and @owns(record)
+  claim @is_valid() and @owns(record) and @spares_others(old self, record, old record)
+  claim record.tail is none
+
   tail = record.tail.take() else return
   if @packer.remove(tail) is some(block) { @disk.release(block) }
 }
 
 fn Space.move_into_record(edit self, edit record: Record) {
+  proved require @is_valid()
+    and @holds(record)
+    and not record.is_inline()
+    and record.size <= @record_capacity
+  claim @is_valid() and @holds(record) and @spares_others(old self, record, old record)
+  claim record.size == old record.size and record.is_inline()
+
   size = record.size
   @rooms[record.room..record.room + size].copy_from(@disk.read(@place_of(record, 0), size))
   @truncate(edit record, 0)
@@ -182,8 +275,15 @@ fn Space.move_into_record(edit self, edit record: Record) {
 
 // The file must already have the space for these bytes.
 fn Space.write_at_end(edit self, edit record: Record, bytes: [u8]) {
+  proved require @is_valid() and @owns(record) and not record.is_inline()
+  proved require @is_shaped_for(record, record.size + bytes.size)
+  claim @is_valid() and @holds(record) and @spares_others(old self, record, old record)
+  claim record.size == old record.size + bytes.size
+
   var rest = bytes
   while not rest.is_empty() {
+    invariant record.size + rest.size == old record.size + bytes.size
+    invariant @disk.has_same_blocks(old @disk) and @has_same_layout(old self)
     decreases rest.size
 
     count = min(rest.size, @left_in_block(record.size))
@@ -204,6 +304,97 @@ fn Space.place_of(self, record: Record, offset: Size) -> Place {
 }
 
 fn Space.left_in_block(self, offset: Size) -> Int { @disk.block_size - offset % @disk.block_size }
+
+// The claims above are written in these terms.
+
+pub spec fn Space.is_valid(self) -> Bool {
+  @packer.is_valid() and @packer.block_size == @disk.block_size and every block: Block {
+    if @packer.is_shared(block) { @disk.is_used(block) }
+  }
+}
+
+// Whether a block is in use, and isn't shared.
+pub spec fn Space.is_own(self, block: Block) -> Bool {
+  @disk.is_used(block) and not @packer.is_shared(block)
+}
+
+pub spec fn Space.own_blocks(self) -> Int { @disk.used_blocks() - @packer.shared_blocks }
+
+// Whether all that a record names has been handed out, and it names no block twice.
+pub spec fn Space.owns(self, record: Record) -> Bool {
+  record.room + @record_capacity <= @rooms.size
+    and (every block in record.blocks { @is_own(block) })
+    and (every i in 0..record.blocks.size {
+      every j in 0..i { record.blocks[i] != record.blocks[j] }
+    })
+    and if record.tail is some(tail) { @packer.is_tail(tail) }
+}
+
+// Whether a record names the space that `size` bytes need, and no more.
+pub spec fn Space.is_shaped_for(self, record: Record, size: Int) -> Bool {
+  full_blocks = size / @disk.block_size
+  tail_size = size % @disk.block_size
+  if record.tail is some(tail) {
+    return record.blocks.size == full_blocks and @packer.size_of(tail) == tail_size
+  }
+
+  if record.blocks.size == 0 { return size <= @record_capacity }
+  record.blocks.size == full_blocks + Int(tail_size > 0)
+}
+
+pub spec fn Space.holds(self, record: Record) -> Bool {
+  @owns(record) and @is_shaped_for(record, record.size)
+}
+
+// Whether two records have no room, block or tail in common.
+pub spec fn Space.are_apart(self, a: Record, b: Record) -> Bool {
+  (a.room + @record_capacity <= b.room or b.room + @record_capacity <= a.room)
+    and (a.tail is none or a.tail != b.tail)
+    and every block in a.blocks { not b.blocks.has(block) }
+}
+
+// Whether a file of `size` bytes could be stored without disturbing the others, if it gave up the
+// blocks and the tail that it has now.
+pub spec fn Space.has_room_for(self, size: Int, own_blocks: Int, tail: PieceId?) -> Bool {
+  tail_size = size % @disk.block_size
+  needs_block = tail_size > 0 and not @packer.has_room(tail_size, tail else nothing)
+  frees_block = tail is some(id) and not @packer.has_neighbor(id)
+  held_by_others = @disk.used_blocks() - own_blocks - Int(frees_block)
+  size <= @record_capacity
+    or held_by_others + size / @disk.block_size + Int(needs_block) <= @disk.max_blocks
+}
+
+pub spec fn Space.has_same_layout(self, was: Space) -> Bool {
+  @disk.block_size == was.disk.block_size
+    and @disk.max_blocks == was.disk.max_blocks
+    and @record_capacity == was.record_capacity
+}
+
+// Whether the blocks and tails that aren't this file's are the same as they were. So all that it
+// took was free, and all that it gave up has been freed.
+pub spec fn Space.spares_others(self, was: Space, record: Record, earlier: Record) -> Bool {
+  @has_same_layout(was)
+    and @rooms.size == was.rooms.size
+    and record.room == earlier.room
+    and @own_blocks() - record.blocks.size == was.own_blocks() - earlier.blocks.size
+    and (every block: Block {
+      @is_other_block(record, block) == was.is_other_block(earlier, block)
+    })
+    and (every id: PieceId { @is_other_tail(record, id) == was.is_other_tail(earlier, id) })
+    and every id: PieceId {
+      if was.is_other_tail(earlier, id) {
+        @packer.starts_as_in(was.packer, id) and @packer.size_of(id) == was.packer.size_of(id)
+      }
+    }
+}
+
+pub spec fn Space.is_other_block(self, record: Record, block: Block) -> Bool {
+  @is_own(block) and not record.blocks.has(block)
+}
+
+pub spec fn Space.is_other_tail(self, record: Record, id: PieceId) -> Bool {
+  @packer.is_tail(id) and record.tail != id
+}
 
 // Whether every block and every record's room holds the same bytes in both.
 pub spec fn Space.has_same_bytes(self, other: Space) -> Bool {

@@ -287,8 +287,3 @@ pub spec fn Packer.tails_are_apart(self) -> Bool {
       }
     }
 }
-
-pub proof fn valid_packer_keeps_tails_apart(packer: Packer) {
-  require packer.is_valid()
-  claim packer.tails_are_apart()
-}
