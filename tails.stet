@@ -3,7 +3,10 @@
 
 pub module
 
-import ./core/disk
+part proofs/store
+
+import ./core/disk { Block }
+import ./core/packer { PieceId }
 import ./core/report
 import ./core/space { Record, Space }
 
@@ -66,6 +69,24 @@ pub type Store { space: Space, slots: List<Slot> = [], vacant: List<Size> = [] }
       slot.record.blocks.size == 0 and slot.record.tail is none
     }
   }
+  // Any closed file has only full blocks to itself.
+  claim every slot in @slots {
+    if slot.state is :closed {
+      slot.record.blocks.size == slot.record.size / @space.disk.block_size
+    }
+  }
+  // Each file has just the space that it needs, and none of that is free or is another file's.
+  claim @space.is_valid() and each_has_its_own(@space, @slots)
+  // Each block or tail that's in use belongs to a file.
+  claim nothing_is_lost(@space, @slots)
+  claim every slot in @slots {
+    if slot.state is :vacant { slot.record.size == 0 and slot.record.is_inline() }
+  }
+  // The vacant list has only vacant slots, and has none twice.
+  claim every index in @vacant { index < @slots.size and @slots[index].state is :vacant }
+  claim every i in 0..@vacant.size {
+    every j in 0..i { @vacant[i] != @vacant[j] }
+  }
 
 pub fn Store.new(layout: Layout = Layout {}) -> Store {
   Store { space: Space.new(layout.block_size, layout.record_capacity, layout.max_blocks) }
@@ -81,13 +102,17 @@ pub fn Store.create(edit self) -> FileId {
 // Stores a whole file, which is closed. That's quicker than creating, appending and closing, since
 // its tail goes straight to its place.
 pub fn Store.add(edit self, contents: [u8]) -> FileId fails Problem {
+  claim if (old @space).has_room_for(contents.size, 0, none) { succeeds } else { fails :full }
+  claim if succeeds { @is_in(result, :closed) and not (old self).has(result) }
   claim if fails { identical(self, old self) }
 
   if not @space.can_add(contents.size) { fail :full }
 
   file = @create()
+  spec created = self
   edit slot = @slots[file.slot]
   if not @space.append(edit slot.record, contents, :shared_block) { panic("there was room") }
+  proof one_file_changed(@space, @slots, created.space, created.slots, file.slot)
   @close(file)
   file
 }
@@ -110,14 +135,17 @@ pub fn Store.close(edit self, file: FileId) fails Problem {
   edit slot = @slots[@find_open(file)]
   @space.settle(edit slot.record)
   slot.state = :closed
+  proof one_file_changed(@space, @slots, old @space, old @slots, file.slot)
 }
 
 // Adds all of the bytes to the end of an open file, or none of them if the store is too full.
 pub fn Store.append(edit self, file: FileId, bytes: [u8]) fails Problem {
+  claim succeeds == ((old self).is_in(file, :open) and (old self).can_grow(file, bytes.size))
   claim if fails { identical(self, old self) }
 
   edit slot = @slots[@find_open(file)]
   if not @space.append(edit slot.record, bytes, :own_block) { fail :full }
+  proof one_file_changed(@space, @slots, old @space, old @slots, file.slot)
 }
 
 // Keeps the first `size` bytes of an open file. This works even if the store is full.
@@ -129,6 +157,7 @@ pub fn Store.truncate(edit self, file: FileId, size: Size) fails Problem {
   edit slot = @slots[@find_open(file)]
   if size > slot.record.size { fail :past_end }
   @space.truncate(edit slot.record, size)
+  proof one_file_changed(@space, @slots, old @space, old @slots, file.slot)
 }
 
 // Removes a file, open or closed, and frees its space.
@@ -142,6 +171,7 @@ pub fn Store.remove(edit self, file: FileId) fails Problem {
   slot.state = :vacant
   slot.generation += 1
   @vacant.push(file.slot)
+  proof one_file_changed(@space, @slots, old @space, old @slots, file.slot)
 }
 
 // Returns a copy of a whole file.
@@ -253,4 +283,32 @@ spec fn Store.is_in(self, file: FileId, state: State) -> Bool {
   file.slot < @slots.size
     and @slots[file.slot].generation == file.generation
     and @slots[file.slot].state == state
+}
+
+// Whether a file could have `count` more bytes, without disturbing the others.
+spec fn Store.can_grow(self, file: FileId, count: Int) -> Bool {
+  require file.slot < @slots.size
+
+  record = @slots[file.slot].record
+  count == 0 or @space.has_room_for(record.size + count, record.blocks.size, record.tail)
+}
+
+spec fn each_has_its_own(space: Space, slots: [Slot]) -> Bool {
+  (every i in 0..slots.size { space.holds(slots[i].record) }) and every i in 0..slots.size {
+    every j in 0..slots.size { i == j or space.are_apart(slots[i].record, slots[j].record) }
+  }
+}
+
+spec fn nothing_is_lost(space: Space, slots: [Slot]) -> Bool {
+  space.own_blocks() == slots.sum(slot => slot.record.blocks.size)
+    and (every block: Block {
+      if space.is_own(block) {
+        any i in 0..slots.size { slots[i].record.blocks.has(block) }
+      }
+    })
+    and every id: PieceId {
+      if space.packer.is_tail(id) {
+        any i in 0..slots.size { slots[i].record.tail == id }
+      }
+    }
 }
