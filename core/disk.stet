@@ -126,6 +126,11 @@ pub spec fn Disk.has_same_bytes(self, other: Disk) -> Bool {
   }
 }
 
+// Whether a part of one block holds the same bytes in both.
+pub spec fn Disk.agrees_on(self, other: Disk, block: Block, offset: Int, size: Int) -> Bool {
+  every at in offset..offset + size { @byte(block, at) == other.byte(block, at) }
+}
+
 // Whether every byte is the same in both, apart from the `size` that start at `place`.
 pub spec fn Disk.differs_only_at(self, other: Disk, place: Place, size: Int) -> Bool {
   every block: Block {

@@ -1,5 +1,7 @@
 // Decides where each file's bytes lie, and moves them as the file grows and shrinks.
 
+part proofs/space
+
 import ./disk { Block, BlockCount, BlockSize, Disk, Place }
 import ./packer { Packer, PieceId, nothing }
 
@@ -50,6 +52,10 @@ pub fn Space.new_record(edit self) -> Record {
     }
   }
 
+  claim every other: Record {
+    if (old self).holds(other) { @contents(other) == (old self).contents(other) }
+  }
+
   room = @rooms.size
   @rooms.grow_by(@record_capacity, 0)
   Record { room }
@@ -59,11 +65,15 @@ pub fn Space.new_record(edit self) -> Record {
 pub fn Space.run_at(self, record: Record, offset: Size) -> [u8] {
   from self
   require offset < record.size
+  proved require @is_valid() and @holds(record)
+  claim 0 < result.size <= record.size - offset
+  claim result == @contents(record)[offset..offset + result.size]
 
   if record.is_inline() {
     return @rooms[record.room + offset..record.room + record.size]
   }
 
+  proof offsets_in_one_block(offset, @disk.block_size)
   @disk.read(@place_of(record, offset), min(record.size - offset, @left_in_block(offset)))
 }
 
@@ -89,6 +99,7 @@ pub fn Space.append(edit self, edit record: Record, bytes: [u8], wanted: Ending)
       ))
   claim if result { record.size == old record.size + bytes.size }
   claim result or (identical(self, old self) and identical(record, old record))
+  claim if result { @contents(record) == (old self).contents(old record) + bytes }
 
   if bytes.is_empty() { return true }
 
@@ -116,7 +127,10 @@ pub fn Space.truncate(edit self, edit record: Record, size: Size) {
   proved require @is_valid() and @holds(record)
   claim @is_valid() and @holds(record) and @spares_others(old self, record, old record)
   claim record.size == size and (size > 0 or record.is_inline())
+  claim @contents(record) == (old self).contents(old record)[..size]
+  claim @has_same_bytes(old self)
 
+  proof offsets_are_in_order(size, @disk.block_size)
   if record.tail is some(tail) {
     tail_size = size - record.blocks.size * @disk.block_size
     if tail_size > 0 { @packer.shrink(tail, tail_size) } else { @release_tail(edit record) }
@@ -124,6 +138,7 @@ pub fn Space.truncate(edit self, edit record: Record, size: Size) {
 
   @release_blocks(edit record, size.ceil_div(@disk.block_size))
   record.size = size
+  prove every at in 0..record.size { @byte(record, at) == (old self).byte(old record, at) }
 }
 
 // Puts the file in its smallest form. This never needs a free block.
@@ -133,6 +148,7 @@ pub fn Space.settle(edit self, edit record: Record) {
   claim record.blocks.size == record.size / @disk.block_size
   claim record.size == old record.size
   claim if record.size <= @record_capacity { record.is_inline() }
+  claim @contents(record) == (old self).contents(old record)
 
   if record.is_inline() { return }
   if record.size <= @record_capacity {
@@ -164,7 +180,9 @@ fn Space.make_room(edit self, edit record: Record, size: Size, ending: Ending) {
   proved require size > record.size and size > record.blocks.size * @disk.block_size
   claim @is_valid() and @owns(record) and @spares_others(old self, record, old record)
   claim @is_shaped_for(record, size) and not record.is_inline() and record.size == old record.size
+  claim @contents(record) == (old self).contents(old record)
 
+  proof offsets_are_in_order(record.size, @disk.block_size)
   was_inline = record.is_inline()
   tail_start = record.blocks.size * @disk.block_size
   source = record.tail.map(tail => @packer.place_of(tail))
@@ -176,6 +194,8 @@ fn Space.make_room(edit self, edit record: Record, size: Size, ending: Ending) {
   } else if source is some(place) {
     @disk.move(place, @place_of(record, tail_start), record.size - tail_start)
   }
+
+  prove every at in 0..record.size { @byte(record, at) == (old self).byte(old record, at) }
 }
 
 // Trades the file's packed tail, if it has one, for the space that `size` bytes need.
@@ -184,6 +204,7 @@ fn Space.reshape(edit self, edit record: Record, size: Size, ending: Ending) {
   claim @is_valid() and @owns(record) and @spares_others(old self, record, old record)
   claim @is_shaped_for(record, size) and not record.is_inline() and record.size == old record.size
   claim (old record.blocks).is_prefix_of(record.blocks)
+  claim @disk.has_same_bytes(old @disk)
 
   @release_tail(edit record)
   tail_size = size % @disk.block_size
@@ -196,9 +217,11 @@ fn Space.add_blocks(edit self, edit record: Record, count: Int) {
   proved require @is_valid() and @owns(record) and record.blocks.size <= count
   claim @is_valid() and @owns(record) and @spares_others(old self, record, old record)
   claim record.blocks.size == count and (old record.blocks).is_prefix_of(record.blocks)
+  claim @disk.has_same_bytes(old @disk)
 
   while record.blocks.size < count {
     invariant @is_valid() and @owns(record) and @spares_others(old self, record, old record)
+    invariant @disk.has_same_bytes(old @disk)
     invariant record.blocks.size <= count and (old record.blocks).is_prefix_of(record.blocks)
 
     record.blocks.push(@disk.allocate())
@@ -211,9 +234,11 @@ fn Space.release_blocks(edit self, edit record: Record, count: Size) {
   claim @is_valid() and @owns(record) and @spares_others(old self, record, old record)
   claim record.blocks.size == min(count, old record.blocks.size)
     and record.blocks.is_prefix_of(old record.blocks)
+  claim @disk.has_same_bytes(old @disk)
 
   while record.blocks.size > count and record.blocks.pop() is some(block) {
     invariant @is_valid() and @owns(record) and @spares_others(old self, record, old record)
+    invariant @disk.has_same_bytes(old @disk)
     invariant record.blocks.size >= min(count, old record.blocks.size)
       and record.blocks.is_prefix_of(old record.blocks)
 
@@ -228,7 +253,9 @@ fn Space.pack_last_block(edit self, edit record: Record) {
     and record.size < record.blocks.size * @disk.block_size
   claim @is_valid() and @holds(record) and @spares_others(old self, record, old record)
   claim record.size == old record.size and record.tail is not none
+  claim @contents(record) == (old self).contents(old record)
 
+  proof offsets_are_in_order(record.size, @disk.block_size)
   tail_size = record.size % @disk.block_size
   block = record.blocks.pop() else panic("the file has a last block")
   if @packer.add_to_best_gap(tail_size) is some(tail) {
@@ -238,12 +265,15 @@ fn Space.pack_last_block(edit self, edit record: Record) {
   } else {
     record.tail = @packer.add_to_new_block(block, tail_size)
   }
+
+  prove every at in 0..record.size { @byte(record, at) == (old self).byte(old record, at) }
 }
 
 fn Space.place_tail(edit self, edit record: Record, size: Size) {
   proved require @is_valid() and @owns(record) and record.tail is none
   claim @is_valid() and @owns(record) and @spares_others(old self, record, old record)
   claim record.tail is some(tail) and @packer.size_of(tail) == size
+  claim @disk.has_same_bytes(old @disk)
 
   record.tail = @packer.add_to_best_gap(size) else {
     @packer.add_to_new_block(@disk.allocate(), size)
@@ -254,6 +284,7 @@ fn Space.release_tail(edit self, edit record: Record) {
   proved require @is_valid() and @owns(record)
   claim @is_valid() and @owns(record) and @spares_others(old self, record, old record)
   claim record.tail is none
+  claim @disk.has_same_bytes(old @disk)
 
   tail = record.tail.take() else return
   if @packer.remove(tail) is some(block) { @disk.release(block) }
@@ -266,11 +297,13 @@ fn Space.move_into_record(edit self, edit record: Record) {
     and record.size <= @record_capacity
   claim @is_valid() and @holds(record) and @spares_others(old self, record, old record)
   claim record.size == old record.size and record.is_inline()
+  claim @contents(record) == (old self).contents(old record)
 
   size = record.size
   @rooms[record.room..record.room + size].copy_from(@disk.read(@place_of(record, 0), size))
   @truncate(edit record, 0)
   record.size = size
+  prove every at in 0..record.size { @byte(record, at) == (old self).byte(old record, at) }
 }
 
 // The file must already have the space for these bytes.
@@ -279,17 +312,42 @@ fn Space.write_at_end(edit self, edit record: Record, bytes: [u8]) {
   proved require @is_shaped_for(record, record.size + bytes.size)
   claim @is_valid() and @holds(record) and @spares_others(old self, record, old record)
   claim record.size == old record.size + bytes.size
+  claim @contents(record) == (old self).contents(old record) + bytes
 
   var rest = bytes
   while not rest.is_empty() {
-    invariant record.size + rest.size == old record.size + bytes.size
+    spec done = record.size - old record.size
+
+    invariant 0 <= done <= bytes.size and rest == bytes[done..]
     invariant @disk.has_same_blocks(old @disk) and @has_same_layout(old self)
+    invariant @spares_other_bytes(old self, old record)
+    invariant @contents(record) == (old self).contents(old record) + bytes[..done]
     decreases rest.size
 
     count = min(rest.size, @left_in_block(record.size))
-    @disk.write(@place_of(record, record.size), rest[..count])
-    record.size += count
+    @write_in_block(edit record, rest[..count])
     rest = rest[count..]
+  }
+}
+
+// Adds bytes that all go in one block.
+fn Space.write_in_block(edit self, edit record: Record, bytes: [u8]) {
+  proved require @is_valid() and @owns(record) and not record.is_inline()
+  proved require 0 < bytes.size <= @left_in_block(record.size)
+  proved require record.size + bytes.size <= @capacity_of(record)
+  claim @disk.has_same_blocks(old @disk) and @has_same_layout(old self)
+  claim @spares_other_bytes(old self, old record)
+  claim record.size == old record.size + bytes.size
+  claim @contents(record) == (old self).contents(old record) + bytes
+
+  proof offsets_in_one_block(record.size, @disk.block_size)
+  proof offsets_are_in_order(record.size, @disk.block_size)
+  proof offsets_have_places(self, record)
+  @disk.write(@place_of(record, record.size), bytes)
+  record.size += bytes.size
+  prove every at in 0..old record.size { @byte(record, at) == (old self).byte(old record, at) }
+  prove every at in old record.size..record.size {
+    @byte(record, at) == bytes[at - old record.size]
   }
 }
 
@@ -346,6 +404,25 @@ pub spec fn Space.holds(self, record: Record) -> Bool {
   @owns(record) and @is_shaped_for(record, record.size)
 }
 
+// What a file holds, going by its record and by the bytes that are really stored.
+pub spec fn Space.contents(self, record: Record) -> [u8] {
+  opaque
+
+  claim result.size == record.size
+  claim every at in 0..record.size { result[at] == @byte(record, at) }
+
+  range_list(0, record.size).map(at => @byte(record, at))
+}
+
+pub spec fn Space.byte(self, record: Record, at: Int) -> u8 {
+  if record.blocks.size == 0 and record.tail is none { return @rooms.get(record.room + at) else 0 }
+
+  offset = at % @disk.block_size
+  if record.blocks.get(at / @disk.block_size) is some(block) { return @disk.byte(block, offset) }
+  tail = record.tail else nothing
+  @disk.byte(@packer.block_of(tail), @packer.offset_of(tail) + offset)
+}
+
 // Whether two records have no room, block or tail in common.
 pub spec fn Space.are_apart(self, a: Record, b: Record) -> Bool {
   (a.room + @record_capacity <= b.room or b.room + @record_capacity <= a.room)
@@ -376,6 +453,7 @@ pub spec fn Space.spares_others(self, was: Space, record: Record, earlier: Recor
   @has_same_layout(was)
     and @rooms.size == was.rooms.size
     and record.room == earlier.room
+    and @spares_other_bytes(was, earlier)
     and @own_blocks() - record.blocks.size == was.own_blocks() - earlier.blocks.size
     and (every block: Block {
       @is_other_block(record, block) == was.is_other_block(earlier, block)
@@ -385,6 +463,28 @@ pub spec fn Space.spares_others(self, was: Space, record: Record, earlier: Recor
       if was.is_other_tail(earlier, id) {
         @packer.starts_as_in(was.packer, id) and @packer.size_of(id) == was.packer.size_of(id)
       }
+    }
+}
+
+// Whether every block, tail and room that wasn't this file's still holds the same bytes.
+pub spec fn Space.spares_other_bytes(self, was: Space, record: Record) -> Bool {
+  (every block: Block {
+    if was.is_other_block(record, block) {
+      @disk.agrees_on(was.disk, block, 0, was.disk.block_size)
+    }
+  })
+    and (every id: PieceId {
+      if was.is_other_tail(record, id) {
+        @disk.agrees_on(
+          was.disk,
+          was.packer.block_of(id),
+          was.packer.offset_of(id),
+          was.packer.size_of(id),
+        )
+      }
+    })
+    and every at in 0..was.rooms.size {
+      record.room <= at < record.room + was.record_capacity or @rooms.get(at) == was.rooms.get(at)
     }
 }
 
