@@ -8,7 +8,7 @@ part proofs/store
 import ./core/disk { Block }
 import ./core/packer { PieceId }
 import ./core/report
-import ./core/space { Record, Space }
+import ./core/space { Record, Space, other_file_is_spared }
 
 // From 1 to 65,536 bytes.
 pub type BlockSize = disk.BlockSize
@@ -87,13 +87,25 @@ pub type Store { space: Space, slots: List<Slot> = [], vacant: List<Size> = [] }
   claim every i in 0..@vacant.size {
     every j in 0..i { @vacant[i] != @vacant[j] }
   }
+  claim every method {
+    @space.has_same_layout(old @space) and @keeps_ids_expired(old self)
+  }
 
 pub fn Store.new(layout: Layout = Layout {}) -> Store {
+  claim every file: FileId { not result.has(file) }
+  claim result.space.disk.block_size == layout.block_size
+  claim result.space.disk.max_blocks == layout.max_blocks
+  claim result.space.record_capacity == layout.record_capacity
+
   Store { space: Space.new(layout.block_size, layout.record_capacity, layout.max_blocks) }
 }
 
 // Makes an empty file, which is open.
 pub fn Store.create(edit self) -> FileId {
+  claim @is_in(result, :open) and not (old self).has(result) and @contents(result) == []
+  claim @leaves_others_alone(old self, result)
+  claim identical(@space.disk, old @space.disk) and identical(@space.packer, old @space.packer)
+
   index = @vacant.pop() else { @add_slot() }
   @slots[index].state = :open
   FileId { slot: index, generation: @slots[index].generation }
@@ -105,6 +117,9 @@ pub fn Store.add(edit self, contents: [u8]) -> FileId fails Problem {
   claim if (old @space).has_room_for(contents.size, 0, none) { succeeds } else { fails :full }
   claim if succeeds { @is_in(result, :closed) and not (old self).has(result) }
   claim if fails { identical(self, old self) }
+  claim if succeeds {
+    @contents(result) == contents and @leaves_others_alone(old self, result)
+  }
 
   if not @space.can_add(contents.size) { fail :full }
 
@@ -121,6 +136,8 @@ pub fn Store.add(edit self, contents: [u8]) -> FileId fails Problem {
 pub fn Store.open(edit self, file: FileId) fails Problem {
   claim succeeds == (old self).is_in(file, :closed)
   claim if succeeds { @is_in(file, :open) } else { identical(self, old self) }
+  claim @contents(file) == (old self).contents(file)
+  claim @leaves_others_alone(old self, file)
 
   edit slot = @slots[@find(file)]
   if slot.state is :open { fail :already_open }
@@ -131,6 +148,8 @@ pub fn Store.open(edit self, file: FileId) fails Problem {
 pub fn Store.close(edit self, file: FileId) fails Problem {
   claim succeeds == (old self).is_in(file, :open)
   claim if succeeds { @is_in(file, :closed) } else { identical(self, old self) }
+  claim @contents(file) == (old self).contents(file)
+  claim @leaves_others_alone(old self, file)
 
   edit slot = @slots[@find_open(file)]
   @space.settle(edit slot.record)
@@ -141,7 +160,13 @@ pub fn Store.close(edit self, file: FileId) fails Problem {
 // Adds all of the bytes to the end of an open file, or none of them if the store is too full.
 pub fn Store.append(edit self, file: FileId, bytes: [u8]) fails Problem {
   claim succeeds == ((old self).is_in(file, :open) and (old self).can_grow(file, bytes.size))
+  claim if fails :full { (old self).is_in(file, :open) }
   claim if fails { identical(self, old self) }
+  claim if succeeds {
+    @is_in(file, :open) and @contents(file) == (old self).contents(file) + bytes
+  }
+
+  claim @leaves_others_alone(old self, file)
 
   edit slot = @slots[@find_open(file)]
   if not @space.append(edit slot.record, bytes, :own_block) { fail :full }
@@ -153,6 +178,11 @@ pub fn Store.truncate(edit self, file: FileId, size: Size) fails Problem {
   claim succeeds == ((old self).is_in(file, :open) and size <= old @slots[file.slot].record.size)
   claim if fails { identical(self, old self) }
   claim @space.has_same_bytes(old @space)
+  claim if succeeds {
+    @is_in(file, :open) and @contents(file) == (old self).contents(file)[..size]
+  }
+
+  claim @leaves_others_alone(old self, file)
 
   edit slot = @slots[@find_open(file)]
   if size > slot.record.size { fail :past_end }
@@ -165,6 +195,8 @@ pub fn Store.remove(edit self, file: FileId) fails Problem {
   claim succeeds == (old self).has(file)
   claim if succeeds { not @has(file) } else { identical(self, old self) }
   claim @space.has_same_bytes(old @space)
+  claim if succeeds { @has_expired(file) }
+  claim @leaves_others_alone(old self, file)
 
   edit slot = @slots[@find(file)]
   @space.truncate(edit slot.record, 0)
@@ -176,10 +208,13 @@ pub fn Store.remove(edit self, file: FileId) fails Problem {
 
 // Returns a copy of a whole file.
 pub fn Store.read(self, file: FileId) -> List<u8> fails Problem {
+  claim if @has(file) { succeeds and result == @contents(file) } else { fails :missing }
+
   record = @slots[@find(file)].record
   var contents = List<u8>()
   contents.reserve_exact(record.size)
   while contents.size < record.size {
+    invariant contents.is_prefix_of(@contents(file))
     decreases record.size - contents.size
 
     contents.extend(@space.run_at(record, contents.size))
@@ -191,9 +226,23 @@ pub fn Store.read(self, file: FileId) -> List<u8> fails Problem {
 // Copies a file's bytes from `offset` on into `buffer`, and returns how many it copied. That's
 // fewer than the buffer holds only if the file ends first.
 pub fn Store.read_at(self, file: FileId, offset: Size, edit buffer: [u8]) -> Size fails Problem {
+  claim if @has(file) { succeeds } else { fails :missing and buffer == old buffer }
+  claim if succeeds {
+    result == max(min(buffer.size, @contents(file).size - offset), 0)
+  }
+
+  claim if succeeds {
+    every i in 0..buffer.size {
+      buffer[i] == (@contents(file).get(offset + i) else (old buffer)[i])
+    }
+  }
+
   record = @slots[@find(file)].record
   var done = 0
   while done < buffer.size and offset + done < record.size {
+    invariant 0 <= done <= max(min(buffer.size, record.size - offset), 0)
+    invariant every i in 0..done { buffer[i] == @contents(file)[offset + i] }
+    invariant every i in done..buffer.size { buffer[i] == (old buffer)[i] }
     decreases buffer.size - done
 
     run = @space.run_at(record, offset + done).first_items(buffer.size - done)
@@ -283,6 +332,42 @@ spec fn Store.is_in(self, file: FileId, state: State) -> Bool {
   file.slot < @slots.size
     and @slots[file.slot].generation == file.generation
     and @slots[file.slot].state == state
+}
+
+// What `read` returns for a file, or nothing if there's no such file.
+pub spec fn Store.contents(self, file: FileId) -> [u8] {
+  if @has(file) { @space.contents(@slots[file.slot].record) } else { [] }
+}
+
+// Whether both have the same files, apart from one, with the same bytes in the same places.
+pub spec fn Store.leaves_others_alone(self, was: Store, changed: FileId) -> Bool {
+  (every file: FileId {
+    if file != changed { @has(file) == was.has(file) }
+  })
+    and every file: FileId {
+      if file != changed and was.has(file) { @keeps(was, file) }
+    }
+}
+
+spec fn Store.keeps(self, was: Store, file: FileId) -> Bool {
+  require was.has(file)
+
+  slot = was.slots[file.slot]
+  @has(file)
+    and identical(@slots[file.slot], slot)
+    and @contents(file) == was.contents(file)
+    and if slot.record.tail is some(tail) { @space.packer.starts_as_in(was.space.packer, tail) }
+}
+
+// Whether the id's slot has moved on to a later file.
+spec fn Store.has_expired(self, file: FileId) -> Bool {
+  file.slot < @slots.size and file.generation < @slots[file.slot].generation
+}
+
+spec fn Store.keeps_ids_expired(self, was: Store) -> Bool {
+  every file: FileId {
+    if was.has_expired(file) { @has_expired(file) }
+  }
 }
 
 // Whether a file could have `count` more bytes, without disturbing the others.

@@ -35,6 +35,8 @@ pub type Space {
 pub fn Space.new(block_size: BlockSize, record_capacity: Size, max_blocks: BlockCount) -> Space {
   require record_capacity < block_size
   claim result.is_valid() and result.disk.used_blocks() == 0 and result.packer.shared_blocks == 0
+  claim result.disk.block_size == block_size and result.disk.max_blocks == max_blocks
+  claim result.record_capacity == record_capacity
   claim every block: Block { not result.disk.is_used(block) }
   claim every id: PieceId { not result.packer.is_tail(id) }
 
