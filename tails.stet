@@ -255,6 +255,15 @@ pub fn Store.read_at(self, file: FileId, offset: Size, edit buffer: [u8]) -> Siz
 
 // Says how large a file is, and how it's stored.
 pub fn Store.info(self, file: FileId) -> FileInfo fails Problem {
+  claim if @has(file) { succeeds } else { fails :missing }
+  claim if succeeds {
+    result.size == @contents(file).size and result.is_open == @is_in(file, :open)
+  }
+
+  claim if succeeds and not result.is_open and result.size <= @space.record_capacity {
+    result.form is :in_record and result.own_blocks == 0
+  }
+
   slot = @slots[@find(file)]
   FileInfo {
     size: slot.record.size,
@@ -273,8 +282,12 @@ pub fn Store.has(self, file: FileId) -> Bool {
 
 // Returns the ids of all the files, in no particular order.
 pub fn Store.files(self) -> List<FileId> {
+  claim every file: FileId { result.has(file) == @has(file) }
+
   var files = List<FileId>()
   for index, slot in @slots {
+    invariant every file: FileId { files.has(file) == (file.slot < index and @has(file)) }
+
     if slot.state is not :vacant {
       files.push(FileId { slot: index, generation: slot.generation })
     }
@@ -285,6 +298,19 @@ pub fn Store.files(self) -> List<FileId> {
 
 // Compares the space used with plain rounding. This looks at every file.
 pub fn Store.report(self) -> Report {
+  spec files = @slots.filter(slot => slot.state is not :vacant)
+
+  claim result.block_size == @space.disk.block_size
+  claim result.own_blocks + result.shared_blocks == @space.disk.used_blocks()
+  claim result.own_blocks == @slots.sum(slot => slot.record.blocks.size)
+  claim result.shared_blocks == @space.packer.shared.size()
+  claim result.files == files.size and result.record_bytes == result.files * @space.record_capacity
+  claim result.inline_files == files.count(slot => slot.record.is_inline())
+  claim result.packed_tails == files.count(slot => slot.record.tail is not none)
+  claim result.content_bytes == files.sum(slot => slot.record.size)
+  claim result.rounded_blocks
+    == @slots.sum(slot => slot.record.size.ceil_div(@space.disk.block_size))
+
   block_size = @space.disk.block_size
   shared_blocks = @space.packer.shared_blocks
 
@@ -292,7 +318,10 @@ pub fn Store.report(self) -> Report {
   own_blocks = @space.disk.used_blocks() - shared_blocks
 
   var totals = Report { block_size, own_blocks, shared_blocks }
-  for slot in @slots {
+  for at, slot in @slots {
+    invariant totals.rounded_blocks
+      == @slots[..at].sum(each => each.record.size.ceil_div(block_size))
+
     if slot.state is :vacant { continue }
     totals.files += 1
     totals.inline_files += Int(slot.record.is_inline())
@@ -303,6 +332,24 @@ pub fn Store.report(self) -> Report {
   }
 
   totals
+}
+
+// In any store, a block is in use just if some file has it to itself, or has its tail there. So a
+// shared block is free as soon as its last tail has left, and no block is ever lost.
+pub proof fn block_is_used_just_if_a_file_holds_it(store: Store, block: Block) {
+  spec has_tail = any slot in store.slots {
+    slot.state is not :vacant
+      and slot.record.tail is some(tail)
+      and store.space.packer.block_of(tail) == block
+  }
+
+  spec has_owner = any slot in store.slots {
+    slot.state is not :vacant and slot.record.blocks.has(block)
+  }
+
+  claim store.space.disk.is_used(block) == (has_owner or has_tail)
+  claim store.space.packer.is_shared(block) == has_tail
+  claim not (has_owner and has_tail)
 }
 
 fn Store.form_of(self, record: Record) -> Form {
@@ -360,7 +407,7 @@ spec fn Store.keeps(self, was: Store, file: FileId) -> Bool {
 }
 
 // Whether the id's slot has moved on to a later file.
-spec fn Store.has_expired(self, file: FileId) -> Bool {
+pub spec fn Store.has_expired(self, file: FileId) -> Bool {
   file.slot < @slots.size and file.generation < @slots[file.slot].generation
 }
 
