@@ -1,0 +1,80 @@
+// The harms that must never happen, in terms of the calls that a user makes. This file is only here
+// for its proofs, and the package's users can't import it.
+import ./tails { FileId, Layout, Problem, Store }
+
+pub type Call =
+  | create
+  | add(List<u8>)
+  | open(FileId)
+  | close(FileId)
+  | append(FileId, List<u8>)
+  | truncate(FileId, Size)
+  | remove(FileId)
+
+// Nothing that's done to other files changes mine, whether those calls are accepted or refused.
+pub fn add_then_change_others(edit store: Store, contents: [u8], calls: [Call]) -> List<u8>?
+    fails Problem {
+  claim succeeds and if result is some(bytes) { bytes == contents }
+
+  mine = store.add(contents) catch :full { return none }
+  for call in calls {
+    invariant store.has(mine) and store.contents(mine) == contents
+
+    if call.file() != mine {
+      call.make(edit store) catch _ {}
+    }
+  }
+
+  store.read(mine)
+}
+
+// A file that I cut down and add to reads back as I edited it, whatever forms it goes through.
+pub fn edit_then_read(edit store: Store, file: FileId, kept: Size, added: [u8]) -> List<u8>
+    fails Problem {
+  claim if succeeds { result == (old store).contents(file)[..kept] + added }
+
+  store.open(file)
+  store.truncate(file, kept)
+  store.append(file, added)
+  store.close(file)
+  store.read(file)
+}
+
+// A removed file's id never lets me read a file that came later.
+pub fn remove_then_change(edit store: Store, file: FileId, calls: [Call]) fails Problem {
+  claim if succeeds { store.read(file) fails :missing }
+
+  store.remove(file)
+  for call in calls {
+    invariant store.has_expired(file)
+
+    call.make(edit store) catch _ {}
+  }
+}
+
+// A new store never refuses a file that its blocks could hold.
+pub fn add_to_new_store(layout: Layout, contents: [u8]) fails Problem {
+  claim if contents.size <= layout.max_blocks * layout.block_size { succeeds }
+
+  var store = Store.new(layout)
+  _ = store.add(contents)
+}
+
+fn Call.file(self) -> FileId? {
+  match self {
+    :create | :add(_) => none
+    :open(file) | :close(file) | :append(file, _) | :truncate(file, _) | :remove(file) => file
+  }
+}
+
+fn Call.make(self, edit store: Store) fails Problem {
+  match self {
+    :create => _ = store.create()
+    :add(contents) => _ = store.add(contents)
+    :open(file) => store.open(file)
+    :close(file) => store.close(file)
+    :append(file, bytes) => store.append(file, bytes)
+    :truncate(file, size) => store.truncate(file, size)
+    :remove(file) => store.remove(file)
+  }
+}
