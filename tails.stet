@@ -6,7 +6,7 @@ pub module
 part proofs/store
 
 import ./core/disk { Block }
-import ./core/packer { PieceId }
+import ./core/packer { Packer, PieceId }
 import ./core/report
 import ./core/space { Record, Space, other_file_is_spared }
 
@@ -92,6 +92,7 @@ pub type Store { space: Space, slots: List<Slot> = [], vacant: List<Size> = [] }
   }
 
 pub fn Store.new(layout: Layout = Layout {}) -> Store {
+  claim never panics
   claim every file: FileId { not result.has(file) }
   claim result.space.disk.block_size == layout.block_size
   claim result.space.disk.max_blocks == layout.max_blocks
@@ -102,6 +103,7 @@ pub fn Store.new(layout: Layout = Layout {}) -> Store {
 
 // Makes an empty file, which is open.
 pub fn Store.create(edit self) -> FileId {
+  claim never panics
   claim @is_in(result, :open) and not (old self).has(result) and @contents(result) == []
   claim @leaves_others_alone(old self, result)
   claim identical(@space.disk, old @space.disk) and identical(@space.packer, old @space.packer)
@@ -114,6 +116,7 @@ pub fn Store.create(edit self) -> FileId {
 // Stores a whole file, which is closed. That's quicker than creating, appending and closing, since
 // its tail goes straight to its place.
 pub fn Store.add(edit self, contents: [u8]) -> FileId fails Problem {
+  claim never panics except [Packer.new_piece]
   claim if (old @space).has_room_for(contents.size, 0, none) { succeeds } else { fails :full }
   claim if succeeds { @is_in(result, :closed) and not (old self).has(result) }
   claim if fails { identical(self, old self) }
@@ -134,6 +137,7 @@ pub fn Store.add(edit self, contents: [u8]) -> FileId fails Problem {
 
 // Opens a file for `append` and `truncate`. It can be read whether it's open or not.
 pub fn Store.open(edit self, file: FileId) fails Problem {
+  claim never panics
   claim succeeds == (old self).is_in(file, :closed)
   claim if succeeds { @is_in(file, :open) } else { identical(self, old self) }
   claim @contents(file) == (old self).contents(file)
@@ -146,6 +150,7 @@ pub fn Store.open(edit self, file: FileId) fails Problem {
 
 // Closes a file, and puts it in its smallest form. This works even if the store is full.
 pub fn Store.close(edit self, file: FileId) fails Problem {
+  claim never panics except [Packer.new_piece]
   claim succeeds == (old self).is_in(file, :open)
   claim if succeeds { @is_in(file, :closed) } else { identical(self, old self) }
   claim @contents(file) == (old self).contents(file)
@@ -159,6 +164,7 @@ pub fn Store.close(edit self, file: FileId) fails Problem {
 
 // Adds all of the bytes to the end of an open file, or none of them if the store is too full.
 pub fn Store.append(edit self, file: FileId, bytes: [u8]) fails Problem {
+  claim never panics except [Packer.new_piece]
   claim succeeds == ((old self).is_in(file, :open) and (old self).can_grow(file, bytes.size))
   claim if fails :full { (old self).is_in(file, :open) }
   claim if fails { identical(self, old self) }
@@ -175,6 +181,7 @@ pub fn Store.append(edit self, file: FileId, bytes: [u8]) fails Problem {
 
 // Keeps the first `size` bytes of an open file. This works even if the store is full.
 pub fn Store.truncate(edit self, file: FileId, size: Size) fails Problem {
+  claim never panics except [Packer.new_piece]
   claim succeeds == ((old self).is_in(file, :open) and size <= old @slots[file.slot].record.size)
   claim if fails { identical(self, old self) }
   claim @space.has_same_bytes(old @space)
@@ -192,6 +199,7 @@ pub fn Store.truncate(edit self, file: FileId, size: Size) fails Problem {
 
 // Removes a file, open or closed, and frees its space.
 pub fn Store.remove(edit self, file: FileId) fails Problem {
+  claim never panics except [Packer.new_piece, Slot.vacate]
   claim succeeds == (old self).has(file)
   claim if succeeds { not @has(file) } else { identical(self, old self) }
   claim @space.has_same_bytes(old @space)
@@ -200,14 +208,14 @@ pub fn Store.remove(edit self, file: FileId) fails Problem {
 
   edit slot = @slots[@find(file)]
   @space.truncate(edit slot.record, 0)
-  slot.state = :vacant
-  slot.generation += 1
+  slot.vacate()
   @vacant.push(file.slot)
   proof one_file_changed(@space, @slots, old @space, old @slots, file.slot)
 }
 
 // Returns a copy of a whole file.
 pub fn Store.read(self, file: FileId) -> List<u8> fails Problem {
+  claim never panics
   claim if @has(file) { succeeds and result == @contents(file) } else { fails :missing }
 
   record = @slots[@find(file)].record
@@ -226,6 +234,7 @@ pub fn Store.read(self, file: FileId) -> List<u8> fails Problem {
 // Copies a file's bytes from `offset` on into `buffer`, and returns how many it copied. That's
 // fewer than the buffer holds only if the file ends first.
 pub fn Store.read_at(self, file: FileId, offset: Size, edit buffer: [u8]) -> Size fails Problem {
+  claim never panics
   claim if @has(file) { succeeds } else { fails :missing and buffer == old buffer }
   claim if succeeds {
     result == max(min(buffer.size, @contents(file).size - offset), 0)
@@ -255,6 +264,7 @@ pub fn Store.read_at(self, file: FileId, offset: Size, edit buffer: [u8]) -> Siz
 
 // Says how large a file is, and how it's stored.
 pub fn Store.info(self, file: FileId) -> FileInfo fails Problem {
+  claim never panics
   claim if @has(file) { succeeds } else { fails :missing }
   claim if succeeds {
     result.size == @contents(file).size and result.is_open == @is_in(file, :open)
@@ -282,6 +292,7 @@ pub fn Store.has(self, file: FileId) -> Bool {
 
 // Returns the ids of all the files, in no particular order.
 pub fn Store.files(self) -> List<FileId> {
+  claim never panics
   claim every file: FileId { result.has(file) == @has(file) }
 
   var files = List<FileId>()
@@ -367,6 +378,12 @@ fn Store.find_open(self, file: FileId) -> Size fails Problem {
   index = @find(file)
   if @slots[index].state is not :open { fail :not_open }
   index
+}
+
+// This panics once 2^56 files have been removed from one slot.
+fn Slot.vacate(edit self) {
+  @state = :vacant
+  @generation += 1
 }
 
 fn Store.add_slot(edit self) -> Size {

@@ -17,7 +17,7 @@ pub type Disk {
   pub readonly bytes: List<u8> = [],
 
   // How many blocks have ever been handed out, and those of them that have come back.
-  touched: BlockCount = 0,
+  pub readonly touched: BlockCount = 0,
   released: List<Block> = [],
 }
   claim @touched <= @max_blocks and @bytes.size == @touched * @block_size
@@ -44,6 +44,7 @@ pub fn Disk.free_blocks(self) -> Int { @max_blocks - @used_blocks() }
 // Hands out the block that was released last, which is the likeliest to be in the cache.
 pub fn Disk.allocate(edit self) -> Block {
   require @free_blocks() > 0
+  claim never panics
   claim not (old self).is_used(result) and @used_blocks() == (old self).used_blocks() + 1
   claim every block: Block {
     @is_used(block) == (block == result or (old self).is_used(block))
@@ -60,6 +61,7 @@ pub fn Disk.allocate(edit self) -> Block {
 // The block keeps its bytes until they're written over, so they can still be moved out of it.
 pub fn Disk.release(edit self, block: Block) {
   proved require @is_used(block)
+  claim never panics
   claim @used_blocks() == (old self).used_blocks() - 1
   claim every other: Block {
     @is_used(other) == (other != block and (old self).is_used(other))
@@ -72,6 +74,8 @@ pub fn Disk.release(edit self, block: Block) {
 
 pub fn Disk.read(self, place: Place, size: Size) -> [u8] {
   from self
+  proved require @has_range(place, size)
+  claim never panics
   claim result.size == size
   claim every i in 0..size { result[i] == @byte(place.block, place.offset + i) }
 
@@ -80,7 +84,8 @@ pub fn Disk.read(self, place: Place, size: Size) -> [u8] {
 }
 
 pub fn Disk.write(edit self, place: Place, bytes: [u8]) {
-  require place.offset + bytes.size <= @block_size
+  proved require @has_range(place, bytes.size)
+  claim never panics
   claim @has_same_blocks(old self) and @differs_only_at(old self, place, bytes.size)
   claim every at in place.offset..place.offset + bytes.size {
     @byte(place.block, at) == bytes[at - place.offset]
@@ -92,7 +97,8 @@ pub fn Disk.write(edit self, place: Place, bytes: [u8]) {
 
 // The two ranges may overlap.
 pub fn Disk.move(edit self, source: Place, target: Place, size: Size) {
-  require target.offset + size <= @block_size
+  proved require @has_range(source, size) and @has_range(target, size)
+  claim never panics
   claim @has_same_blocks(old self) and @differs_only_at(old self, target, size)
   claim every at in target.offset..target.offset + size {
     @byte(target.block, at) == (old self).byte(source.block, at - target.offset + source.offset)
@@ -109,6 +115,11 @@ pub spec fn Disk.is_used(self, block: Block) -> Bool {
   block < @touched and not @released.has(block)
 }
 
+// Whether these bytes are all inside one block, which has been given its memory.
+spec fn Disk.has_range(self, place: Place, size: Int) -> Bool {
+  place.block < @touched and place.offset + size <= @block_size
+}
+
 // What a block holds at an offset. One that has never been used holds zeros.
 pub spec fn Disk.byte(self, block: Block, offset: Int) -> u8 {
   opaque
@@ -120,8 +131,9 @@ pub spec fn Disk.has_same_blocks(self, other: Disk) -> Bool {
   @touched == other.touched and @released == other.released
 }
 
+// Whether every block that `other` has touched is here too, and all blocks hold the same bytes.
 pub spec fn Disk.has_same_bytes(self, other: Disk) -> Bool {
-  every block: Block {
+  @touched >= other.touched and every block: Block {
     every at in 0..@block_size { @byte(block, at) == other.byte(block, at) }
   }
 }

@@ -75,6 +75,7 @@ pub fn Packer.place_of(self, tail: PieceId) -> Place {
 // Says whether a tail is the only one in its block.
 pub fn Packer.is_alone(self, tail: PieceId) -> Bool {
   proved require @is_valid() and @is_tail(tail)
+  claim never panics
   claim result == not @has_neighbor(tail)
 
   proof alone_if_it_spans_the_block(self, tail)
@@ -85,6 +86,7 @@ pub fn Packer.is_alone(self, tail: PieceId) -> Bool {
 pub fn Packer.has_gap(self, size: Size, without: PieceId?) -> Bool {
   proved require @is_valid() and size > 0
   proved require if without is some(tail) { @is_tail(tail) }
+  claim never panics
   claim result == @has_room(size, without else nothing)
 
   proof gaps_have_their_bits(self)
@@ -115,6 +117,7 @@ pub fn Packer.has_gap(self, size: Size, without: PieceId?) -> Bool {
 pub fn Packer.add_to_best_gap(edit self, size: Size) -> PieceId? {
   require size > 0
   proved require @is_valid()
+  claim never panics except [Packer.new_piece]
   claim (result is not none) == (old self).has_room(size, nothing)
   claim identical(@shared, old @shared) and @shared_blocks == old @shared_blocks
   claim if result is some(tail) {
@@ -138,6 +141,7 @@ pub fn Packer.add_to_best_gap(edit self, size: Size) -> PieceId? {
 pub fn Packer.add_to_new_block(edit self, block: Block, size: Size) -> PieceId {
   require 0 < size < @block_size
   proved require @is_valid() and not @is_shared(block) and not @has_room(size, nothing)
+  claim never panics except [Packer.new_piece]
   claim @has_added(old self, result, size)
     and @block_of(result) == block
     and @offset_of(result) == 0
@@ -147,6 +151,7 @@ pub fn Packer.add_to_new_block(edit self, block: Block, size: Size) -> PieceId {
 
   claim @shared_blocks == old @shared_blocks + 1
 
+  proof set_of_blocks_is_small(@shared)
   tail = @link(Piece { block, size: u16(size), kind: :tail })
   @shared_blocks += 1
   @shared = proof_only(@shared.with_key(block))
@@ -158,6 +163,7 @@ pub fn Packer.add_to_new_block(edit self, block: Block, size: Size) -> PieceId {
 pub fn Packer.shrink(edit self, tail: PieceId, size: Size) {
   require 0 < size <= @pieces[tail].size
   proved require @is_valid() and @is_tail(tail)
+  claim never panics except [Packer.new_piece]
   claim @is_tail(tail) and @size_of(tail) == size and @starts_as_in(old self, tail)
   claim @has_same_tails(old self, except: tail)
   claim identical(@shared, old @shared) and @shared_blocks == old @shared_blocks
@@ -172,6 +178,7 @@ pub fn Packer.remove(edit self, tail: PieceId) -> Block? {
   spec block = (old self).block_of(tail)
 
   proved require @is_valid() and @is_tail(tail)
+  claim never panics
   claim not @is_tail(tail) and @has_same_tails(old self, except: tail)
   claim if (old self).has_neighbor(tail) { result is none } else { result == block }
   claim every other: Block {
@@ -204,6 +211,7 @@ pub fn Packer.remove(edit self, tail: PieceId) -> Block? {
 // two gaps, so it's enough to look at the first three in the list.
 fn Packer.has_gap_elsewhere(self, size: Size, tail: PieceId) -> Bool {
   proved require @is_valid() and @is_tail(tail) and not @has_neighbor(tail) and size < @block_size
+  claim never panics
   claim result == any id: PieceId { @is_gap_of(id, size) and @block_of(id) != @block_of(tail) }
 
   proof three_gaps_are_enough(self, size, tail)
@@ -233,6 +241,7 @@ fn Packer.gap_size(self, id: PieceId) -> Size {
 fn Packer.add_gap_after(edit self, tail: PieceId, size: Size) {
   proved require @lists_are_valid() and @vacant_is_valid() and @is_tail(tail)
   proved require size > 0 and @tiles_blocks(tail, size)
+  claim never panics except [Packer.new_piece]
   claim @lists_are_valid() and @vacant_is_valid() and @tiles_blocks(nothing, 0)
   claim @has_same_tails(old self, except: nothing)
   claim identical(@shared, old @shared) and @shared_blocks == old @shared_blocks
@@ -255,6 +264,10 @@ fn Packer.absorb(edit self, id: PieceId) -> Size {
   spec gap = (old self).piece(id)
 
   proved require @lists_are_valid() and @vacant_is_valid()
+  proved require id < @pieces.size
+    and (gap.kind is not :gap or max(gap.before, gap.after) < @pieces.size)
+  claim @pieces.size == old @pieces.size
+  claim never panics
   claim @lists_are_valid() and @vacant_is_valid()
   claim identical(@shared, old @shared) and @shared_blocks == old @shared_blocks
   claim if gap.kind is :gap {
@@ -278,19 +291,23 @@ fn Packer.link(edit self, piece: Piece) -> PieceId {
   proved require @lists_are_valid() and @vacant_is_valid() and piece.kind is not :gap
   proved require piece.before == nothing or @is_live(piece.before)
   proved require piece.after == nothing or @is_live(piece.after)
+  claim never panics except [Packer.new_piece]
   claim @lists_are_valid() and @vacant_is_valid()
   claim identical(@shared, old @shared) and @shared_blocks == old @shared_blocks
   claim nothing < result < @pieces.size and not @vacant.has(result)
   claim (old self).piece(result).kind is :unused and @has_linked(old self, result, piece)
 
-  id = @vacant.pop() else {
-    @pieces.push(Piece {})
-    PieceId(@pieces.size - 1)
-  }
-
+  id = @vacant.pop() else { @new_piece() }
   @pieces[id] = piece
   @pieces[piece.before].after = id
   @pieces[piece.after].before = id
+  id
+}
+
+// This panics if there are already 2^32 pieces, which take over 100 GB.
+fn Packer.new_piece(edit self) -> PieceId {
+  id = PieceId.of(@pieces.size) else panic("there are too many tails and gaps")
+  @pieces.push(Piece {})
   id
 }
 
@@ -298,6 +315,8 @@ fn Packer.list_gap(edit self, gap: PieceId) {
   proved require @lists_are_valid()
     and nothing < gap < @pieces.size
     and @piece(gap).kind is not :gap
+  proved require @size_of(gap) < @block_size
+  claim never panics
   claim @lists_are_valid() and @only_kind_changed(old self, gap, :gap)
 
   edit piece = @pieces[gap]
@@ -316,6 +335,7 @@ fn Packer.list_gap(edit self, gap: PieceId) {
 
 fn Packer.unlist_gap(edit self, gap: PieceId) {
   proved require @lists_are_valid() and @piece(gap).kind is :gap
+  claim never panics
   claim @lists_are_valid() and @only_kind_changed(old self, gap, :unused)
 
   piece = @pieces[gap]

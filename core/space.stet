@@ -3,7 +3,7 @@
 part proofs/space
 
 import ./disk { Block, BlockCount, BlockSize, Disk, Place }
-import ./packer { Packer, PieceId, nothing }
+import ./packer { Packer, PieceId, nothing, room_goes_by_tails }
 
 // Says where one file's bytes are. They fill its own blocks in order, and the rest are in its
 // packed tail. If it has neither, they're in the record's room.
@@ -34,6 +34,7 @@ pub type Space {
 
 pub fn Space.new(block_size: BlockSize, record_capacity: Size, max_blocks: BlockCount) -> Space {
   require record_capacity < block_size
+  claim never panics
   claim result.is_valid() and result.disk.used_blocks() == 0 and result.packer.shared_blocks == 0
   claim result.disk.block_size == block_size and result.disk.max_blocks == max_blocks
   claim result.record_capacity == record_capacity
@@ -44,6 +45,7 @@ pub fn Space.new(block_size: BlockSize, record_capacity: Size, max_blocks: Block
 }
 
 pub fn Space.new_record(edit self) -> Record {
+  claim never panics
   claim identical(@disk, old @disk)
     and identical(@packer, old @packer)
     and @has_same_layout(old self)
@@ -68,6 +70,7 @@ pub fn Space.run_at(self, record: Record, offset: Size) -> [u8] {
   from self
   require offset < record.size
   proved require @is_valid() and @holds(record)
+  claim never panics
   claim 0 < result.size <= record.size - offset
   claim result == @contents(record)[offset..offset + result.size]
 
@@ -82,6 +85,7 @@ pub fn Space.run_at(self, record: Record, offset: Size) -> [u8] {
 // Says whether there's room for a new file of this size.
 pub fn Space.can_add(self, size: Size) -> Bool {
   proved require @is_valid()
+  claim never panics
   claim result == @has_room_for(size, 0, none)
 
   size <= @record_capacity or @choose_ending(Record { room: 0 }, size, :shared_block) is not none
@@ -91,6 +95,7 @@ pub fn Space.can_add(self, size: Size) -> Bool {
 // where `wanted` says whenever it can.
 pub fn Space.append(edit self, edit record: Record, bytes: [u8], wanted: Ending) -> Bool {
   proved require @is_valid() and @holds(record)
+  claim never panics except [Packer.new_piece]
   claim @is_valid() and @holds(record) and @spares_others(old self, record, old record)
   claim result
     == (bytes.is_empty()
@@ -103,6 +108,7 @@ pub fn Space.append(edit self, edit record: Record, bytes: [u8], wanted: Ending)
   claim result or (identical(self, old self) and identical(record, old record))
   claim if result { @contents(record) == (old self).contents(old record) + bytes }
 
+  proof size_is_bounded(self, record, record.size)
   if bytes.is_empty() { return true }
 
   // A packed tail that grows needs a new place, and the record has room even in a full store.
@@ -127,6 +133,7 @@ pub fn Space.append(edit self, edit record: Record, bytes: [u8], wanted: Ending)
 pub fn Space.truncate(edit self, edit record: Record, size: Size) {
   require size <= record.size
   proved require @is_valid() and @holds(record)
+  claim never panics except [Packer.new_piece]
   claim @is_valid() and @holds(record) and @spares_others(old self, record, old record)
   claim record.size == size and (size > 0 or record.is_inline())
   claim @contents(record) == (old self).contents(old record)[..size]
@@ -146,6 +153,7 @@ pub fn Space.truncate(edit self, edit record: Record, size: Size) {
 // Puts the file in its smallest form. This never needs a free block.
 pub fn Space.settle(edit self, edit record: Record) {
   proved require @is_valid() and @holds(record)
+  claim never panics except [Packer.new_piece]
   claim @is_valid() and @holds(record) and @spares_others(old self, record, old record)
   claim record.blocks.size == record.size / @disk.block_size
   claim record.size == old record.size
@@ -164,7 +172,9 @@ pub fn Space.settle(edit self, edit record: Record) {
 fn Space.choose_ending(self, record: Record, size: Size, wanted: Ending) -> Ending? {
   proved require @is_valid() and if record.tail is some(tail) { @packer.is_tail(tail) }
   proved require size > @record_capacity
+  claim never panics
   claim (result is not none) == @has_room_for(size, record.blocks.size, record.tail)
+  claim if result is some(ending) { @can_end(record, size, ending) }
 
   tail_size = size % @disk.block_size
   frees_block = record.tail is some(tail) and @packer.is_alone(tail)
@@ -180,6 +190,8 @@ fn Space.choose_ending(self, record: Record, size: Size, wanted: Ending) -> Endi
 fn Space.make_room(edit self, edit record: Record, size: Size, ending: Ending) {
   proved require @is_valid() and @holds(record)
   proved require size > record.size and size > record.blocks.size * @disk.block_size
+  proved require @can_end(record, size, ending)
+  claim never panics except [Packer.new_piece]
   claim @is_valid() and @owns(record) and @spares_others(old self, record, old record)
   claim @is_shaped_for(record, size) and not record.is_inline() and record.size == old record.size
   claim @contents(record) == (old self).contents(old record)
@@ -203,6 +215,8 @@ fn Space.make_room(edit self, edit record: Record, size: Size, ending: Ending) {
 // Trades the file's packed tail, if it has one, for the space that `size` bytes need.
 fn Space.reshape(edit self, edit record: Record, size: Size, ending: Ending) {
   proved require @is_valid() and @owns(record) and size > record.blocks.size * @disk.block_size
+  proved require @can_end(record, size, ending)
+  claim never panics except [Packer.new_piece]
   claim @is_valid() and @owns(record) and @spares_others(old self, record, old record)
   claim @is_shaped_for(record, size) and not record.is_inline() and record.size == old record.size
   claim (old record.blocks).is_prefix_of(record.blocks)
@@ -210,6 +224,7 @@ fn Space.reshape(edit self, edit record: Record, size: Size, ending: Ending) {
 
   @release_tail(edit record)
   tail_size = size % @disk.block_size
+  proof room_goes_by_tails(@packer, old @packer, (old record.tail) else nothing, tail_size)
   @add_blocks(edit record, size / @disk.block_size + Int(tail_size > 0 and ending is :own_block))
   if tail_size > 0 and ending is :shared_block { @place_tail(edit record, tail_size) }
 }
@@ -217,6 +232,8 @@ fn Space.reshape(edit self, edit record: Record, size: Size, ending: Ending) {
 // Gives the file more blocks of its own, until it has `count`.
 fn Space.add_blocks(edit self, edit record: Record, count: Int) {
   proved require @is_valid() and @owns(record) and record.blocks.size <= count
+  proved require count - record.blocks.size <= @disk.free_blocks()
+  claim never panics
   claim @is_valid() and @owns(record) and @spares_others(old self, record, old record)
   claim record.blocks.size == count and (old record.blocks).is_prefix_of(record.blocks)
   claim @disk.has_same_bytes(old @disk)
@@ -233,6 +250,7 @@ fn Space.add_blocks(edit self, edit record: Record, count: Int) {
 // Frees all but the first `count` of the file's own blocks.
 fn Space.release_blocks(edit self, edit record: Record, count: Size) {
   proved require @is_valid() and @owns(record)
+  claim never panics
   claim @is_valid() and @owns(record) and @spares_others(old self, record, old record)
   claim record.blocks.size == min(count, old record.blocks.size)
     and record.blocks.is_prefix_of(old record.blocks)
@@ -253,6 +271,7 @@ fn Space.pack_last_block(edit self, edit record: Record) {
   proved require @is_valid()
     and @holds(record)
     and record.size < record.blocks.size * @disk.block_size
+  claim never panics except [Packer.new_piece]
   claim @is_valid() and @holds(record) and @spares_others(old self, record, old record)
   claim record.size == old record.size and record.tail is not none
   claim @contents(record) == (old self).contents(old record)
@@ -273,6 +292,9 @@ fn Space.pack_last_block(edit self, edit record: Record) {
 
 fn Space.place_tail(edit self, edit record: Record, size: Size) {
   proved require @is_valid() and @owns(record) and record.tail is none
+  proved require 0 < size < @disk.block_size
+    and (@disk.free_blocks() > 0 or @packer.has_room(size, nothing))
+  claim never panics except [Packer.new_piece]
   claim @is_valid() and @owns(record) and @spares_others(old self, record, old record)
   claim record.tail is some(tail) and @packer.size_of(tail) == size
   claim @disk.has_same_bytes(old @disk)
@@ -284,8 +306,11 @@ fn Space.place_tail(edit self, edit record: Record, size: Size) {
 
 fn Space.release_tail(edit self, edit record: Record) {
   proved require @is_valid() and @owns(record)
+  claim never panics
   claim @is_valid() and @owns(record) and @spares_others(old self, record, old record)
   claim record.tail is none
+  claim @packer.shared_blocks
+    == old @packer.shared_blocks - Int((old self).frees_block(old record.tail))
   claim @disk.has_same_bytes(old @disk)
 
   tail = record.tail.take() else return
@@ -297,6 +322,7 @@ fn Space.move_into_record(edit self, edit record: Record) {
     and @holds(record)
     and not record.is_inline()
     and record.size <= @record_capacity
+  claim never panics except [Packer.new_piece]
   claim @is_valid() and @holds(record) and @spares_others(old self, record, old record)
   claim record.size == old record.size and record.is_inline()
   claim @contents(record) == (old self).contents(old record)
@@ -312,10 +338,12 @@ fn Space.move_into_record(edit self, edit record: Record) {
 fn Space.write_at_end(edit self, edit record: Record, bytes: [u8]) {
   proved require @is_valid() and @owns(record) and not record.is_inline()
   proved require @is_shaped_for(record, record.size + bytes.size)
+  claim never panics
   claim @is_valid() and @holds(record) and @spares_others(old self, record, old record)
   claim record.size == old record.size + bytes.size
   claim @contents(record) == (old self).contents(old record) + bytes
 
+  proof size_is_bounded(self, record, record.size + bytes.size)
   var rest = bytes
   while not rest.is_empty() {
     spec done = record.size - old record.size
@@ -336,7 +364,8 @@ fn Space.write_at_end(edit self, edit record: Record, bytes: [u8]) {
 fn Space.write_in_block(edit self, edit record: Record, bytes: [u8]) {
   proved require @is_valid() and @owns(record) and not record.is_inline()
   proved require 0 < bytes.size <= @left_in_block(record.size)
-  proved require record.size + bytes.size <= @capacity_of(record)
+  proved require record.size + bytes.size <= min(@capacity_of(record), 1 << 56)
+  claim never panics
   claim @disk.has_same_blocks(old @disk) and @has_same_layout(old self)
   claim @spares_other_bytes(old self, old record)
   claim record.size == old record.size + bytes.size
@@ -345,6 +374,7 @@ fn Space.write_in_block(edit self, edit record: Record, bytes: [u8]) {
   proof offsets_in_one_block(record.size, @disk.block_size)
   proof offsets_are_in_order(record.size, @disk.block_size)
   proof offsets_have_places(self, record)
+  proof quotient_bound(record.size, @disk.block_size, record.blocks.size)
   @disk.write(@place_of(record, record.size), bytes)
   record.size += bytes.size
   prove every at in 0..old record.size { @byte(record, at) == (old self).byte(old record, at) }
@@ -437,10 +467,13 @@ pub spec fn Space.are_apart(self, a: Record, b: Record) -> Bool {
 pub spec fn Space.has_room_for(self, size: Int, own_blocks: Int, tail: PieceId?) -> Bool {
   tail_size = size % @disk.block_size
   needs_block = tail_size > 0 and not @packer.has_room(tail_size, tail else nothing)
-  frees_block = tail is some(id) and not @packer.has_neighbor(id)
-  held_by_others = @disk.used_blocks() - own_blocks - Int(frees_block)
+  held_by_others = @disk.used_blocks() - own_blocks - Int(@frees_block(tail))
   size <= @record_capacity
     or held_by_others + size / @disk.block_size + Int(needs_block) <= @disk.max_blocks
+}
+
+spec fn Space.frees_block(self, tail: PieceId?) -> Bool {
+  tail is some(id) and not @packer.has_neighbor(id)
 }
 
 pub spec fn Space.has_same_layout(self, was: Space) -> Bool {

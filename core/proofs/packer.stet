@@ -287,3 +287,9 @@ pub spec fn Packer.tails_are_apart(self) -> Bool {
       }
     }
 }
+
+proof fn set_of_blocks_is_small(blocks: SpecSet<Block>) {
+  claim blocks.size() <= disk.block_limit
+
+  pigeonhole_in_range(blocks.keys(), block => Int(block), 0, disk.block_limit)
+}

@@ -8,6 +8,23 @@ spec fn Space.capacity_of(self, record: Record) -> Int {
     + if record.tail is some(tail) { @packer.size_of(tail) } else { 0 }
 }
 
+// Whether there are enough free blocks for a file to grow to `size`, and end in this way.
+spec fn Space.can_end(self, record: Record, size: Int, ending: Ending) -> Bool {
+  tail_size = size % @disk.block_size
+  takes_gap = ending is :shared_block and @packer.has_room(tail_size, record.tail else nothing)
+  size / @disk.block_size + Int(tail_size > 0 and not takes_gap)
+    <= record.blocks.size + @disk.free_blocks() + Int(@frees_block(record.tail))
+}
+
+// A file has no block twice, so its size is far from overflowing.
+proof fn size_is_bounded(space: Space, record: Record, size: Int) {
+  require size >= 0, space.owns(record), space.is_shaped_for(record, size)
+  claim size < 1 << 49
+
+  pigeonhole_in_range(record.blocks, block => Int(block), 0, disk.block_limit)
+  quotient_bound(size, space.disk.block_size, disk.block_limit + 1)
+}
+
 proof fn offsets_in_one_block(start: Int, block_size: Int) {
   require start >= 0, block_size > 0
   claim every at in start..start + block_size - start % block_size {
