@@ -251,3 +251,30 @@ test "a file that fits in its record can grow, though its tail is hemmed in and 
   expect store.text(file) == "abxy" and store.info(file).form == :in_record
   expect store.text(neighbor) == "N".repeat(14)
 }
+
+test "each refusal says what was wrong" {
+  expect Problem.all.map(problem => "{problem}") == [
+    "there's no such file",
+    "the file isn't open",
+    "the file is already open",
+    "a file can't be truncated to more than its size",
+    "the store is full: this needs more blocks than max_blocks allows",
+  ]
+}
+
+test "a report of one file in one block has no plurals" {
+  var store = small_store()
+  _ = store.add("x".repeat(16))
+  expect "{store.report()}" == """
+    1 file, 0 in their records and 0 with packed tails
+    contents        16 bytes
+    space used      20 bytes in 1 block (0 shared) and 1 record
+    plain rounding  16 bytes in 1 block, 0.80 times as much
+    """
+}
+
+test "read_at copies nothing from the largest offset" {
+  var store = small_store(), buffer = [u8(7); 3]
+  file = store.add("x".repeat(each(0, 4, 16, 20)))
+  expect store.read_at(file, 1 << 56, edit buffer) == 0 and buffer == [7, 7, 7]
+}
