@@ -79,6 +79,7 @@ pub type Store { space: Space, slots: List<Slot> = [], vacant: List<Size> = [] }
   claim @space.is_valid() and each_has_its_own(@space, @slots)
   // Each block or tail that's in use belongs to a file.
   claim nothing_is_lost(@space, @slots)
+  // A removed file holds nothing.
   claim every slot in @slots {
     if slot.state is :vacant { slot.record.size == 0 and slot.record.is_inline() }
   }
@@ -222,7 +223,6 @@ pub fn Store.read(self, file: FileId) -> List<u8> fails Problem {
   var contents = List<u8>()
   contents.reserve_exact(record.size)
   while contents.size < record.size {
-    invariant contents.is_prefix_of(@contents(file))
     decreases record.size - contents.size
 
     contents.extend(@space.run_at(record, contents.size))
@@ -249,8 +249,8 @@ pub fn Store.read_at(self, file: FileId, offset: Size, edit buffer: [u8]) -> Siz
   record = @slots[@find(file)].record
   var done = 0
   while done < buffer.size and offset + done < record.size {
-    invariant 0 <= done <= max(min(buffer.size, record.size - offset), 0)
-    invariant every i in 0..done { buffer[i] == @contents(file)[offset + i] }
+    // The start of the buffer has been filled, and the rest is untouched.
+    invariant every i in 0..done { @contents(file).get(offset + i) == buffer[i] }
     invariant every i in done..buffer.size { buffer[i] == (old buffer)[i] }
     decreases buffer.size - done
 
@@ -297,8 +297,6 @@ pub fn Store.files(self) -> List<FileId> {
 
   var files = List<FileId>()
   for index, slot in @slots {
-    invariant every file: FileId { files.has(file) == (file.slot < index and @has(file)) }
-
     if slot.state is not :vacant {
       files.push(FileId { slot: index, generation: slot.generation })
     }

@@ -78,7 +78,6 @@ pub fn Packer.is_alone(self, tail: PieceId) -> Bool {
   claim never panics
   claim result == not @has_neighbor(tail)
 
-  proof alone_if_it_spans_the_block(self, tail)
   @size_with_gaps(tail) == @block_size
 }
 

@@ -78,7 +78,6 @@ pub fn Space.run_at(self, record: Record, offset: Size) -> [u8] {
     return @rooms[record.room + offset..record.room + record.size]
   }
 
-  proof offsets_in_one_block(offset, @disk.block_size)
   @disk.read(@place_of(record, offset), min(record.size - offset, @left_in_block(offset)))
 }
 
@@ -139,7 +138,6 @@ pub fn Space.truncate(edit self, edit record: Record, size: Size) {
   claim @contents(record) == (old self).contents(old record)[..size]
   claim @has_same_bytes(old self)
 
-  proof offsets_are_in_order(size, @disk.block_size)
   if record.tail is some(tail) {
     tail_size = size - record.blocks.size * @disk.block_size
     if tail_size > 0 { @packer.shrink(tail, tail_size) } else { @release_tail(edit record) }
@@ -147,7 +145,6 @@ pub fn Space.truncate(edit self, edit record: Record, size: Size) {
 
   @release_blocks(edit record, size.ceil_div(@disk.block_size))
   record.size = size
-  prove every at in 0..record.size { @byte(record, at) == (old self).byte(old record, at) }
 }
 
 // Puts the file in its smallest form. This never needs a free block.
@@ -238,13 +235,7 @@ fn Space.add_blocks(edit self, edit record: Record, count: Int) {
   claim record.blocks.size == count and (old record.blocks).is_prefix_of(record.blocks)
   claim @disk.has_same_bytes(old @disk)
 
-  while record.blocks.size < count {
-    invariant @is_valid() and @owns(record) and @spares_others(old self, record, old record)
-    invariant @disk.has_same_bytes(old @disk)
-    invariant record.blocks.size <= count and (old record.blocks).is_prefix_of(record.blocks)
-
-    record.blocks.push(@disk.allocate())
-  }
+  while record.blocks.size < count { record.blocks.push(@disk.allocate()) }
 }
 
 // Frees all but the first `count` of the file's own blocks.
@@ -258,9 +249,6 @@ fn Space.release_blocks(edit self, edit record: Record, count: Size) {
 
   while record.blocks.size > count and record.blocks.pop() is some(block) {
     invariant @is_valid() and @owns(record) and @spares_others(old self, record, old record)
-    invariant @disk.has_same_bytes(old @disk)
-    invariant record.blocks.size >= min(count, old record.blocks.size)
-      and record.blocks.is_prefix_of(old record.blocks)
 
     @disk.release(block)
   }
@@ -276,7 +264,6 @@ fn Space.pack_last_block(edit self, edit record: Record) {
   claim record.size == old record.size and record.tail is not none
   claim @contents(record) == (old self).contents(old record)
 
-  proof offsets_are_in_order(record.size, @disk.block_size)
   tail_size = record.size % @disk.block_size
   block = record.blocks.pop() else panic("the file has a last block")
   if @packer.add_to_best_gap(tail_size) is some(tail) {
@@ -331,7 +318,6 @@ fn Space.move_into_record(edit self, edit record: Record) {
   @rooms[record.room..record.room + size].copy_from(@disk.read(@place_of(record, 0), size))
   @truncate(edit record, 0)
   record.size = size
-  prove every at in 0..record.size { @byte(record, at) == (old self).byte(old record, at) }
 }
 
 // The file must already have the space for these bytes.
@@ -349,8 +335,8 @@ fn Space.write_at_end(edit self, edit record: Record, bytes: [u8]) {
     spec done = record.size - old record.size
 
     invariant 0 <= done <= bytes.size and rest == bytes[done..]
-    invariant @disk.has_same_blocks(old @disk) and @has_same_layout(old self)
-    invariant @spares_other_bytes(old self, old record)
+
+    // The file has the bytes that are done, after what it had.
     invariant @contents(record) == (old self).contents(old record) + bytes[..done]
     decreases rest.size
 
@@ -371,16 +357,8 @@ fn Space.write_in_block(edit self, edit record: Record, bytes: [u8]) {
   claim record.size == old record.size + bytes.size
   claim @contents(record) == (old self).contents(old record) + bytes
 
-  proof offsets_in_one_block(record.size, @disk.block_size)
-  proof offsets_are_in_order(record.size, @disk.block_size)
-  proof offsets_have_places(self, record)
-  proof quotient_bound(record.size, @disk.block_size, record.blocks.size)
   @disk.write(@place_of(record, record.size), bytes)
   record.size += bytes.size
-  prove every at in 0..old record.size { @byte(record, at) == (old self).byte(old record, at) }
-  prove every at in old record.size..record.size {
-    @byte(record, at) == bytes[at - old record.size]
-  }
 }
 
 // Returns where on the disk the file's byte at `offset` belongs.

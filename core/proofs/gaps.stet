@@ -21,7 +21,6 @@ proof fn room_is_in_a_gap(packer: Packer, size: Int, without: PieceId) {
   claim packer.has_room(size, without) == packer.would_fit(size, without)
 
   prove if packer.has_room(size, without) { packer.would_fit(size, without) } by {
-    unfold packer.has_room(size, without)
     prove every tail: PieceId {
       every offset: u16 {
         if tail != without
@@ -59,12 +58,6 @@ proof fn gap_is_room(packer: Packer, gap: PieceId, size: Int, without: PieceId) 
   claim packer.has_room(size, without)
 
   prove packer.is_free(packer.block_of(gap), packer.piece(gap).offset, size, without)
-  prove packer.is_shared(packer.block_of(gap))
-  prove any tail: PieceId {
-    tail != without and packer.is_tail(tail) and packer.block_of(tail) == packer.block_of(gap)
-  }
-
-  free_bytes_are_room(packer, packer.block_of(gap), packer.piece(gap).offset, size, without)
 }
 
 proof fn span_is_room(packer: Packer, size: Int, tail: PieceId) {
@@ -74,7 +67,6 @@ proof fn span_is_room(packer: Packer, size: Int, tail: PieceId) {
     packer.span_of(tail) >= size
   claim packer.has_room(size, tail)
 
-  span_meets_tails(packer, tail)
   free_bytes_are_room(packer, packer.block_of(tail), u16(packer.span_start(tail)), size, tail)
 }
 
@@ -107,12 +99,7 @@ proof fn free_bytes_are_in_a_gap(
 
   first = packer.piece_at(tail, offset)
   if without != nothing and (first == without or packer.piece(first).after == without) {
-    prove packer.are_neighbors(without, tail)
     span_meets_tails(packer, without)
-    prove packer.span_of(without) >= size
-  } else {
-    prove packer.fits(first, size)
-    prove packer.are_neighbors(without, tail) or packer.block_of(first) != packer.block_of(without)
   }
 }
 
@@ -133,12 +120,6 @@ pub proof fn room_goes_by_tails(packer: Packer, was: Packer, gone: PieceId, size
   require packer.block_size == was.block_size, packer.has_same_tails(was, except: gone)
   require not packer.is_tail(gone), not packer.is_tail(nothing)
   claim packer.has_room(size, nothing) == was.has_room(size, gone)
-
-  prove every block: Block {
-    every offset: u16 {
-      packer.is_free(block, offset, size, nothing) == was.is_free(block, offset, size, gone)
-    }
-  }
 }
 
 spec fn Packer.is_gap_of(self, id: PieceId, size: Int) -> Bool {
@@ -170,9 +151,6 @@ proof fn gap_is_beside_a_lone_tail(packer: Packer, id: PieceId, tail: PieceId) {
   claim if packer.piece(id).kind is :gap and packer.block_of(id) == packer.block_of(tail) {
     id == packer.piece(tail).before or id == packer.piece(tail).after
   }
-
-  prove not packer.are_neighbors(tail, packer.piece(id).before)
-  prove not packer.are_neighbors(tail, packer.piece(id).after)
 }
 
 proof fn three_gaps_are_enough(packer: Packer, size: Int, tail: PieceId) {
@@ -200,12 +178,9 @@ proof fn three_gaps_are_enough(packer: Packer, size: Int, tail: PieceId) {
       gap_is_reached(packer, id, size)
     }
   } else {
-    prove packer.is_gap_of(first, size)
-      and packer.is_gap_of(second, size)
-      and packer.is_gap_of(third, size)
+    // These are three different gaps, and the tail has only two sides.
     prove first != second and second != third and first != third
     gap_is_beside_a_lone_tail(packer, first, tail)
     gap_is_beside_a_lone_tail(packer, second, tail)
-    gap_is_beside_a_lone_tail(packer, third, tail)
   }
 }

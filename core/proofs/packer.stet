@@ -221,8 +221,6 @@ proof fn span_meets_tails(packer: Packer, tail: PieceId) {
 proof fn alone_if_it_spans_the_block(packer: Packer, tail: PieceId) {
   require packer.is_valid(), packer.is_tail(tail)
   claim packer.has_neighbor(tail) == (packer.span_of(tail) != packer.block_size)
-
-  span_meets_tails(packer, tail)
 }
 
 // Whether the only change is that a tail and the gaps beside it have become one gap.

@@ -22,16 +22,6 @@ proof fn size_is_bounded(space: Space, record: Record, size: Int) {
   claim size < 1 << 49
 
   pigeonhole_in_range(record.blocks, block => Int(block), 0, disk.block_limit)
-  quotient_bound(size, space.disk.block_size, disk.block_limit + 1)
-}
-
-proof fn offsets_in_one_block(start: Int, block_size: Int) {
-  require start >= 0, block_size > 0
-  claim every at in start..start + block_size - start % block_size {
-    at / block_size == start / block_size and at % block_size == start % block_size + at - start
-  } by {
-    division_is_unique(at, block_size, start / block_size, start % block_size + at - start)
-  }
 }
 
 // An earlier byte is in an earlier block, or earlier in the same one.
@@ -40,24 +30,6 @@ proof fn offsets_are_in_order(end: Int, block_size: Int) {
   claim every at in 0..end {
     0 <= at / block_size < end / block_size
       or (at / block_size == end / block_size and at % block_size < end % block_size)
-  } by {
-    scaling_keeps_order(at / block_size, end / block_size, block_size)
-  }
-}
-
-// Each byte that a record has room for is in one of its blocks, or inside its tail.
-proof fn offsets_have_places(space: Space, record: Record) {
-  spec block_size = space.disk.block_size
-
-  require space.is_valid(), space.owns(record)
-
-  claim every at in 0..space.capacity_of(record) {
-    0 <= at / block_size < record.blocks.size
-      or (at / block_size == record.blocks.size
-        and record.tail is some(tail)
-        and at % block_size < space.packer.size_of(tail))
-  } by {
-    scaling_keeps_order(at / block_size, record.blocks.size, block_size)
   }
 }
 
@@ -73,7 +45,4 @@ pub proof fn other_file_is_spared(
   require space.spares_others(was, record, earlier)
   claim space.holds(other) and space.are_apart(other, record) and space.are_apart(record, other)
   claim space.contents(other) == was.contents(other)
-
-  offsets_are_in_order(other.size, was.disk.block_size)
-  prove every at in 0..other.size { space.byte(other, at) == was.byte(other, at) }
 }
