@@ -118,6 +118,7 @@ pub fn Store.create(edit self) -> FileId {
 // its tail goes straight to its place.
 pub fn Store.add(edit self, contents: [u8]) -> FileId fails Problem {
   claim never panics except [Packer.new_piece]
+  claim terminates
   claim if (old @space).has_room_for(contents.size, 0, none) { succeeds } else { fails :full }
   claim if succeeds { @is_in(result, :closed) and not (old self).has(result) }
   claim if fails { identical(self, old self) }
@@ -152,6 +153,7 @@ pub fn Store.open(edit self, file: FileId) fails Problem {
 // Closes a file, and puts it in its smallest form. This works even if the store is full.
 pub fn Store.close(edit self, file: FileId) fails Problem {
   claim never panics except [Packer.new_piece]
+  claim terminates
   claim succeeds == (old self).is_in(file, :open)
   claim if succeeds { @is_in(file, :closed) } else { identical(self, old self) }
   claim @contents(file) == (old self).contents(file)
@@ -166,6 +168,7 @@ pub fn Store.close(edit self, file: FileId) fails Problem {
 // Adds all of the bytes to the end of an open file, or none of them if the store is too full.
 pub fn Store.append(edit self, file: FileId, bytes: [u8]) fails Problem {
   claim never panics except [Packer.new_piece]
+  claim terminates
   claim succeeds == ((old self).is_in(file, :open) and (old self).can_grow(file, bytes.size))
   claim if fails :full { (old self).is_in(file, :open) }
   claim if fails { identical(self, old self) }
@@ -183,6 +186,7 @@ pub fn Store.append(edit self, file: FileId, bytes: [u8]) fails Problem {
 // Keeps the first `size` bytes of an open file. This works even if the store is full.
 pub fn Store.truncate(edit self, file: FileId, size: Size) fails Problem {
   claim never panics except [Packer.new_piece]
+  claim terminates
   claim succeeds == ((old self).is_in(file, :open) and size <= old @slots[file.slot].record.size)
   claim if fails { identical(self, old self) }
   claim @space.has_same_bytes(old @space)
@@ -201,6 +205,7 @@ pub fn Store.truncate(edit self, file: FileId, size: Size) fails Problem {
 // Removes a file, open or closed, and frees its space.
 pub fn Store.remove(edit self, file: FileId) fails Problem {
   claim never panics except [Packer.new_piece, Slot.vacate]
+  claim terminates
   claim succeeds == (old self).has(file)
   claim if succeeds { not @has(file) } else { identical(self, old self) }
   claim @space.has_same_bytes(old @space)
@@ -217,6 +222,7 @@ pub fn Store.remove(edit self, file: FileId) fails Problem {
 // Returns a copy of a whole file.
 pub fn Store.read(self, file: FileId) -> List<u8> fails Problem {
   claim never panics
+  claim terminates
   claim if @has(file) { succeeds and result == @contents(file) } else { fails :missing }
 
   record = @slots[@find(file)].record
@@ -235,6 +241,7 @@ pub fn Store.read(self, file: FileId) -> List<u8> fails Problem {
 // fewer than the buffer holds only if the file ends first.
 pub fn Store.read_at(self, file: FileId, offset: Size, edit buffer: [u8]) -> Size fails Problem {
   claim never panics
+  claim terminates
   claim if @has(file) { succeeds } else { fails :missing and buffer == old buffer }
   claim if succeeds {
     result == max(min(buffer.size, @contents(file).size - offset), 0)
@@ -294,6 +301,7 @@ pub fn Store.has(self, file: FileId) -> Bool {
 pub fn Store.files(self) -> List<FileId> {
   claim never panics
   claim every file: FileId { result.has(file) == @has(file) }
+  claim result.all_distinct(file => file)
 
   var files = List<FileId>()
   for index, slot in @slots {
