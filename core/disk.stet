@@ -84,6 +84,7 @@ pub fn Disk.read(self, place: Place, size: Size) -> [u8] {
 }
 
 pub fn Disk.write(edit self, place: Place, bytes: [u8]) {
+  require place.offset + bytes.size <= @block_size
   proved require @has_range(place, bytes.size)
   claim never panics
   claim @has_same_blocks(old self) and @differs_only_at(old self, place, bytes.size)
