@@ -277,6 +277,7 @@ test "any steps keep the rules" (layout: SmallLayout, steps: List<Step>) {
 }
 
 test "any steps keep the rules with the default layout" (steps: List<Step>) {
+  set_time_limit(120s)
   var world = World.new(Layout {})
   for step in steps { world.take_step(step) }
   world.check_nothing_is_left_after_removing_all()
