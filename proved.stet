@@ -12,13 +12,13 @@ pub type Call =
   | remove(FileId)
 
 // Nothing that's done to other files changes mine, whether those calls are accepted or refused.
-pub fn add_then_change_others(edit store: Store, contents: [u8], calls: [Call]) -> List<u8>?
+pub fn change_others_then_read(edit store: Store, mine: FileId, calls: [Call]) -> List<u8>
     fails Problem {
-  claim succeeds and if result is some(bytes) { bytes == contents }
+  require store.has(mine)
+  claim succeeds and result == (old store).contents(mine)
 
-  mine = store.add(contents) catch :full { return none }
   for call in calls {
-    invariant store.has(mine) and store.contents(mine) == contents
+    invariant store.has(mine) and store.contents(mine) == (old store).contents(mine)
 
     if call.file() != mine {
       call.make(edit store) catch _ {}
