@@ -16,10 +16,13 @@
 1. I read back exactly what I wrote, whatever forms my file has been through.
 2. A closed file that fits inside its record never holds a data block.
 3. Changing one tail never alters a neighbor's bytes.
-4. A shared block is freed as soon as its last tail leaves, and no other block is ever lost.
+4. A shared block is freed as soon as its last tail leaves, and no block is ever lost, freed twice
+   or owned by two files.
 5. A tail goes into the smallest gap that it fits, and takes a new block only if there's none.
 6. A call that's refused changes nothing, and a full store still lets me close, truncate and remove.
 7. The report tells me the space that's really used, and what plain rounding would use.
+8. I'm told that the store is full only if my file can't be stored without moving another.
+9. A removed file's id never finds anything again.
 
 ## Other rules that a user would notice
 - A file that's larger than its record's room has its tail in a block, even if the tail alone would
