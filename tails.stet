@@ -56,6 +56,7 @@ pub type Report = report.Report
 // Refers to a file. Once the file is removed, its id never finds anything again. Nothing ties an id
 // to one store, so use it only with the store that it came from.
 pub type FileId { slot: Size, generation: Size }
+FileId is Equal
 
 type State = vacant | open | closed
 
