@@ -1,6 +1,6 @@
 // The report counts only blocks and records, so these check the memory that a store really holds.
 
-import tails { Layout, Store }
+import tails { FileId, Layout, Store }
 import tasks
 
 // The store has 64 KB of blocks.
@@ -16,5 +16,67 @@ test "files that were once large take little memory after they're cut down" {
     }
 
     expect store.report().used_bytes() == 300 * 4
+  })
+}
+
+// A size of up to 1,024 blocks, and one of up to three.
+type Large = Int where 0 <= it <= 4096
+type Small = Int where 0 <= it <= 12
+
+// A file may shrink all at once, or a few bytes at a time with a close after each.
+type Change = resize(Large) | wear_down(Large, Stride) | close_and_open
+type Stride = Int where 3 <= it <= 40
+type Ending = left_open | closed | removed
+
+fn resize(edit store: Store, file: FileId, size: Size) {
+  now = store.info(file).size
+  if size < now { store.truncate(file, size) } else { store.append(file, "x".repeat(size - now)) }
+}
+
+fn Change.make(self, edit store: Store, file: FileId) {
+  match self {
+    :resize(size) => resize(edit store, file, size)
+    :wear_down(size, stride) => {
+      while store.info(file).size > size {
+        store.truncate(file, max(store.info(file).size - stride, size))
+        Change.close_and_open.make(edit store, file)
+      }
+    }
+    :close_and_open => {
+      store.close(file)
+      store.open(file)
+    }
+  }
+}
+
+// Each file in turn is large, goes through the same changes, and ends up small or gone.
+test "a store's memory goes by what its files hold, and not by what they once held" (
+  changes: [Change; 3],
+  last_size: Small,
+  ending: Ending,
+) {
+  rounds = 100
+  layout = Layout { block_size: 4, record_capacity: 2, max_blocks: 1024 + 3 * rounds }
+
+  // This allows for bookkeeping on each file and each block, and for lists that have doubled.
+  memory = 2 * rounds * 400 + layout.max_blocks * 60
+  tasks.isolated(limits: tasks.Limits { memory }, () => {
+    var store = Store.new(layout)
+    for _ in 0..rounds {
+      file = store.add("x".repeat(4096))
+      store.open(file)
+      for change in changes { change.make(edit store, file) }
+      resize(edit store, file, last_size)
+      match ending {
+        :left_open => {}
+        :closed => store.close(file)
+        :removed => store.remove(file)
+      }
+
+      // If the file was removed, this one takes over its record.
+      _ = store.add("x")
+    }
+
+    expect store.report().files == if ending is :removed { rounds } else { 2 * rounds }
   })
 }
