@@ -23,6 +23,8 @@
 7. The report tells me the space that's really used, and what plain rounding would use.
 8. I'm told that the store is full only if my file can't be stored without moving another.
 9. A removed file's id never finds anything again.
+10. A store's memory goes by the most files and blocks that it has had at once, and not by how
+    large each file has ever been.
 
 ## Other rules that a user would notice
 - A file that's larger than its record's room has its tail in a block, even if the tail alone would

@@ -14,9 +14,20 @@ pub type Record {
   pub readonly size: Size = 0,
   pub readonly blocks: List<Block> = [],
   pub readonly tail: PieceId? = none,
+
+  // The longest that `blocks` has been since it last gave back its spare memory.
+  most_blocks: Size = 0,
 }
 
 pub fn Record.is_inline(self) -> Bool { @blocks.is_empty() and @tail is none }
+
+// A list keeps its memory as it shrinks. Waiting until three quarters are gone means that a file
+// whose size goes up and down doesn't have its list copied each time.
+fn Record.trim_blocks(edit self) {
+  if @blocks.size >= @most_blocks / 4 { return }
+  @blocks.shrink_to_fit()
+  @most_blocks = @blocks.size
+}
 
 // Where a growing file's partial last block goes. A block of its own lets later appends go straight
 // in, and a shared block saves a copy if there won't be any.
@@ -236,6 +247,7 @@ fn Space.add_blocks(edit self, edit record: Record, count: Int) {
   claim @disk.has_same_bytes(old @disk)
 
   while record.blocks.size < count { record.blocks.push(@disk.allocate()) }
+  record.most_blocks = max(record.most_blocks, count)
 }
 
 // Frees all but the first `count` of the file's own blocks.
@@ -252,6 +264,8 @@ fn Space.release_blocks(edit self, edit record: Record, count: Size) {
 
     @disk.release(block)
   }
+
+  record.trim_blocks()
 }
 
 // Moves the bytes of a partly filled last block to a gap. If none fits, that block becomes shared.

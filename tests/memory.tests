@@ -1,5 +1,6 @@
 // The report counts only blocks and records, so these check the memory that a store really holds.
 
+import sim
 import tails { FileId, Layout, Store }
 import tasks
 
@@ -79,4 +80,23 @@ test "a store's memory goes by what its files hold, and not by what they once he
 
     expect store.report().files == if ending is :removed { rounds } else { 2 * rounds }
   })
+}
+
+test "a large file whose size goes up and down doesn't keep copying its list of blocks" {
+  var store = Store.new(Layout { block_size: 4, record_capacity: 2 })
+  file = store.add("x".repeat(4096))
+  store.open(file)
+  store.truncate(file, 4 * each(1024, 513, 512, 257, 256, 255, 100))
+  go_up_and_down(edit store, file)
+  expect sim.bytes_allocated(() => go_up_and_down(edit store, file)) == 0
+}
+
+fn go_up_and_down(edit store: Store, file: FileId) {
+  size = store.info(file).size
+  for _ in 0..10 {
+    store.append(file, "123456789")
+    Change.close_and_open.make(edit store, file)
+    store.truncate(file, size - 5)
+    store.append(file, "12345")
+  }
 }
