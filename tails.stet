@@ -142,6 +142,8 @@ pub fn Store.add(edit self, contents: [u8]) -> FileId fails Problem {
 pub fn Store.open(edit self, file: FileId) fails Problem {
   claim never panics
   claim succeeds == (old self).is_in(file, :closed)
+  claim (fails :missing) == not (old self).has(file)
+  claim (fails :already_open) == (old self).is_in(file, :open)
   claim if succeeds { @is_in(file, :open) } else { identical(self, old self) }
   claim @contents(file) == (old self).contents(file)
   claim @leaves_others_alone(old self, file)
@@ -156,6 +158,8 @@ pub fn Store.close(edit self, file: FileId) fails Problem {
   claim never panics except [Packer.new_piece]
   claim terminates
   claim succeeds == (old self).is_in(file, :open)
+  claim (fails :missing) == not (old self).has(file)
+  claim (fails :not_open) == (old self).is_in(file, :closed)
   claim if succeeds { @is_in(file, :closed) } else { identical(self, old self) }
   claim @contents(file) == (old self).contents(file)
   claim @leaves_others_alone(old self, file)
@@ -171,7 +175,9 @@ pub fn Store.append(edit self, file: FileId, bytes: [u8]) fails Problem {
   claim never panics except [Packer.new_piece]
   claim terminates
   claim succeeds == ((old self).is_in(file, :open) and (old self).can_grow(file, bytes.size))
-  claim if fails :full { (old self).is_in(file, :open) }
+  claim (fails :missing) == not (old self).has(file)
+  claim (fails :not_open) == (old self).is_in(file, :closed)
+  claim (fails :full) == (fails and (old self).is_in(file, :open))
   claim if fails { identical(self, old self) }
   claim if succeeds {
     @is_in(file, :open) and @contents(file) == (old self).contents(file) + bytes
@@ -189,6 +195,9 @@ pub fn Store.truncate(edit self, file: FileId, size: Size) fails Problem {
   claim never panics except [Packer.new_piece]
   claim terminates
   claim succeeds == ((old self).is_in(file, :open) and size <= old @slots[file.slot].record.size)
+  claim (fails :missing) == not (old self).has(file)
+  claim (fails :not_open) == (old self).is_in(file, :closed)
+  claim (fails :past_end) == (fails and (old self).is_in(file, :open))
   claim if fails { identical(self, old self) }
   claim @space.has_same_bytes(old @space)
   claim if succeeds {
@@ -207,7 +216,7 @@ pub fn Store.truncate(edit self, file: FileId, size: Size) fails Problem {
 pub fn Store.remove(edit self, file: FileId) fails Problem {
   claim never panics except [Packer.new_piece, Slot.vacate]
   claim terminates
-  claim succeeds == (old self).has(file)
+  claim if (old self).has(file) { succeeds } else { fails :missing }
   claim if succeeds { not @has(file) } else { identical(self, old self) }
   claim @space.has_same_bytes(old @space)
   claim if succeeds { @has_expired(file) }
