@@ -291,6 +291,23 @@ pub fn Store.info(self, file: FileId) -> FileInfo fails Problem {
     result.form is :in_record and result.own_blocks == 0
   }
 
+  claim if succeeds { result.own_blocks == @slots[file.slot].record.blocks.size }
+
+  // The form accounts for all of the file's bytes, and gives the place where its tail really is.
+  claim if succeeds {
+    in_blocks = result.own_blocks * @space.disk.block_size
+    match result.form {
+      :in_record => result.own_blocks == 0 and @slots[file.slot].record.tail is none
+      :in_blocks => 0 < result.size <= in_blocks
+      :packed(place) => {
+        result.size > in_blocks
+          and @slots[file.slot].record.tail is some(tail)
+          and place.block == @space.packer.block_of(tail)
+          and place.offset == @space.packer.offset_of(tail)
+      }
+    }
+  }
+
   slot = @slots[@find(file)]
   FileInfo {
     size: slot.record.size,
@@ -326,6 +343,9 @@ pub fn Store.files(self) -> List<FileId> {
 // Compares the space used with plain rounding. This looks at every file.
 pub fn Store.report(self) -> Report {
   spec files = @slots.filter(slot => slot.state is not :vacant)
+  spec rounded = @slots.sum(slot => slot.record.size.ceil_div(@space.disk.block_size))
+  spec used_bytes =
+    @space.disk.used_blocks() * @space.disk.block_size + files.size * @space.record_capacity
 
   claim result.block_size == @space.disk.block_size
   claim result.own_blocks + result.shared_blocks == @space.disk.used_blocks()
@@ -335,8 +355,12 @@ pub fn Store.report(self) -> Report {
   claim result.inline_files == files.count(slot => slot.record.is_inline())
   claim result.packed_tails == files.count(slot => slot.record.tail is not none)
   claim result.content_bytes == files.sum(slot => slot.record.size)
-  claim result.rounded_blocks
-    == @slots.sum(slot => slot.record.size.ceil_div(@space.disk.block_size))
+  claim result.rounded_blocks == rounded
+
+  // These are the totals that a user compares.
+  claim result.used_blocks() == @space.disk.used_blocks() and result.used_bytes() == used_bytes
+  claim result.rounded_bytes() == rounded * @space.disk.block_size
+  claim result.saved_bytes() == rounded * @space.disk.block_size - used_bytes
 
   block_size = @space.disk.block_size
   shared_blocks = @space.packer.shared_blocks
