@@ -61,7 +61,7 @@ FileId is Equal
 type State = vacant | open | closed
 
 // A place for one file. The generation counts the files that have been removed from it.
-type Slot { generation: Size = 0, state: State = :vacant, record: Record }
+type Slot { generation: Size = 0, state: State, record: Record }
 
 pub type Store { space: Space, slots: List<Slot> = [], vacant: List<Size> = [] }
   // A closed file that fits inside its record never holds a data block, or a part of one.
@@ -84,13 +84,20 @@ pub type Store { space: Space, slots: List<Slot> = [], vacant: List<Size> = [] }
   claim every slot in @slots {
     if slot.state is :vacant { slot.record.size == 0 and slot.record.is_inline() }
   }
-  // The vacant list has only vacant slots, and has none twice.
+  // The vacant list has just the vacant slots, and has none twice.
+  claim every index, slot in @slots {
+    if slot.state is :vacant { @vacant.has(index) }
+  }
   claim every index in @vacant { index < @slots.size and @slots[index].state is :vacant }
   claim every i in 0..@vacant.size {
     every j in 0..i { @vacant[i] != @vacant[j] }
   }
   claim every method {
     @space.has_same_layout(old @space) and @keeps_ids_expired(old self)
+  }
+  // A new record is only made when every other is in use.
+  claim every method {
+    @slots.size <= old @slots.size + Int((old @slots).all(slot => slot.state is not :vacant))
   }
 
 pub fn Store.new(layout: Layout = Layout {}) -> Store {
@@ -427,7 +434,9 @@ fn Slot.vacate(edit self) {
 }
 
 fn Store.add_slot(edit self) -> Size {
-  @slots.push(Slot { record: @space.new_record() })
+  proved require @vacant.is_empty()
+
+  @slots.push(Slot { state: :open, record: @space.new_record() })
   @slots.size - 1
 }
 

@@ -240,8 +240,10 @@ fn Packer.gap_size(self, id: PieceId) -> Size {
 fn Packer.add_gap_after(edit self, tail: PieceId, size: Size) {
   proved require @lists_are_valid() and @vacant_is_valid() and @is_tail(tail)
   proved require size > 0 and @tiles_blocks(tail, size)
+  proved require @loses_no_piece(except: nothing)
   claim never panics except [Packer.new_piece]
   claim @lists_are_valid() and @vacant_is_valid() and @tiles_blocks(nothing, 0)
+  claim @loses_no_piece(except: nothing)
   claim @has_same_tails(old self, except: nothing)
   claim identical(@shared, old @shared) and @shared_blocks == old @shared_blocks
 
@@ -266,6 +268,7 @@ fn Packer.absorb(edit self, id: PieceId) -> Size {
   proved require id < @pieces.size
     and (gap.kind is not :gap or max(gap.before, gap.after) < @pieces.size)
   claim @pieces.size == old @pieces.size
+  claim if (old self).loses_no_piece(except: nothing) { @loses_no_piece(except: nothing) }
   claim never panics
   claim @lists_are_valid() and @vacant_is_valid()
   claim identical(@shared, old @shared) and @shared_blocks == old @shared_blocks
@@ -290,10 +293,12 @@ fn Packer.link(edit self, piece: Piece) -> PieceId {
   proved require @lists_are_valid() and @vacant_is_valid() and piece.kind is not :gap
   proved require piece.before == nothing or @is_live(piece.before)
   proved require piece.after == nothing or @is_live(piece.after)
+  proved require @loses_no_piece(except: nothing)
   claim never panics except [Packer.new_piece]
   claim @lists_are_valid() and @vacant_is_valid()
   claim identical(@shared, old @shared) and @shared_blocks == old @shared_blocks
   claim nothing < result < @pieces.size and not @vacant.has(result)
+  claim @loses_no_piece(except: result)
   claim (old self).piece(result).kind is :unused and @has_linked(old self, result, piece)
 
   id = @vacant.pop() else { @new_piece() }
@@ -305,6 +310,11 @@ fn Packer.link(edit self, piece: Piece) -> PieceId {
 
 // This panics if there are already 2^32 pieces, which take over 100 GB.
 fn Packer.new_piece(edit self) -> PieceId {
+  // A piece is only made when every other is a tail or a gap.
+  proved require every id: PieceId {
+    if nothing < id < @pieces.size { @is_live(id) }
+  }
+
   id = PieceId.of(@pieces.size) else panic("there are too many tails and gaps")
   @pieces.push(Piece {})
   id
@@ -358,6 +368,7 @@ pub spec fn Packer.is_valid(self) -> Bool {
 
   @lists_are_valid()
     and @vacant_is_valid()
+    and @loses_no_piece(except: nothing)
     and @tiles_blocks(nothing, 0)
     and @shared_blocks == @shared.size()
     and @shared_blocks_have_tails()

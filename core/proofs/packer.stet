@@ -52,6 +52,13 @@ spec fn Packer.vacant_is_valid(self) -> Bool {
     }
 }
 
+// Whether each unused piece is in the vacant list, apart from one that's about to be used.
+spec fn Packer.loses_no_piece(self, except: PieceId) -> Bool {
+  every id: PieceId {
+    if nothing < id < @pieces.size and id != except and not @is_live(id) { @vacant.has(id) }
+  }
+}
+
 spec fn Packer.is_live(self, id: PieceId) -> Bool { @piece(id).kind is not :unused }
 
 // The pieces cover each shared block in the order of their links, with no overlap and no two gaps
