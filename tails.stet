@@ -153,7 +153,7 @@ pub fn Store.open(edit self, file: FileId) fails Problem {
   claim (fails :already_open) == (old self).is_in(file, :open)
   claim if succeeds { @is_in(file, :open) } else { identical(self, old self) }
   claim @contents(file) == (old self).contents(file)
-  claim @leaves_others_alone(old self, file)
+  claim @leaves_others_alone(old self, file) and @keeps_tail_in_place(old self, file)
 
   edit slot = @slots[@find(file)]
   if slot.state is :open { fail :already_open }
@@ -169,7 +169,7 @@ pub fn Store.close(edit self, file: FileId) fails Problem {
   claim (fails :not_open) == (old self).is_in(file, :closed)
   claim if succeeds { @is_in(file, :closed) } else { identical(self, old self) }
   claim @contents(file) == (old self).contents(file)
-  claim @leaves_others_alone(old self, file)
+  claim @leaves_others_alone(old self, file) and @keeps_tail_in_place(old self, file)
 
   edit slot = @slots[@find_open(file)]
   @space.settle(edit slot.record)
@@ -188,6 +188,14 @@ pub fn Store.append(edit self, file: FileId, bytes: [u8]) fails Problem {
   claim if fails { identical(self, old self) }
   claim if succeeds {
     @is_in(file, :open) and @contents(file) == (old self).contents(file) + bytes
+  }
+
+  claim if bytes.is_empty() { identical(self, old self) }
+
+  // A growing file is only packed if there aren't enough free blocks for it to have its own.
+  claim if succeeds and not bytes.is_empty() and @tail_of(file) is not none {
+    record = (old @slots)[file.slot].record
+    not (old @space).has_blocks_for(record.size + bytes.size, record)
   }
 
   claim @leaves_others_alone(old self, file)
@@ -211,7 +219,8 @@ pub fn Store.truncate(edit self, file: FileId, size: Size) fails Problem {
     @is_in(file, :open) and @contents(file) == (old self).contents(file)[..size]
   }
 
-  claim @leaves_others_alone(old self, file)
+  claim @leaves_others_alone(old self, file) and @keeps_tail_in_place(old self, file)
+  claim if (old self).tail_of(file) is none { @tail_of(file) is none }
 
   edit slot = @slots[@find_open(file)]
   if size > slot.record.size { fail :past_end }
@@ -470,6 +479,17 @@ spec fn Store.keeps(self, was: Store, file: FileId) -> Bool {
     and identical(@slots[file.slot], slot)
     and @contents(file) == was.contents(file)
     and if slot.record.tail is some(tail) { @space.packer.starts_as_in(was.space.packer, tail) }
+}
+
+spec fn Store.tail_of(self, file: FileId) -> PieceId? {
+  if @has(file) { @slots[file.slot].record.tail } else { none }
+}
+
+// Whether a file that had a tail, and still has one, has it in the same place.
+spec fn Store.keeps_tail_in_place(self, was: Store, file: FileId) -> Bool {
+  if was.tail_of(file) is some(tail) and @tail_of(file) is not none {
+    @tail_of(file) == tail and @space.packer.starts_as_in(was.space.packer, tail)
+  }
 }
 
 // Whether the id's slot has moved on to a later file.

@@ -117,6 +117,10 @@ pub fn Space.append(edit self, edit record: Record, bytes: [u8], wanted: Ending)
   claim if result { record.size == old record.size + bytes.size }
   claim result or (identical(self, old self) and identical(record, old record))
   claim if result { @contents(record) == (old self).contents(old record) + bytes }
+  claim if bytes.is_empty() { identical(self, old self) and identical(record, old record) }
+  claim if result and not bytes.is_empty() and record.tail is not none and wanted is :own_block {
+    not (old self).has_blocks_for(record.size, old record)
+  }
 
   proof size_is_bounded(self, record, record.size)
   if bytes.is_empty() { return true }
@@ -148,6 +152,9 @@ pub fn Space.truncate(edit self, edit record: Record, size: Size) {
   claim record.size == size and (size > 0 or record.is_inline())
   claim @contents(record) == (old self).contents(old record)[..size]
   claim @has_same_bytes(old self)
+  claim if record.tail is some(tail) {
+    old record.tail == tail and @packer.starts_as_in(old @packer, tail)
+  }
 
   if record.tail is some(tail) {
     tail_size = size - record.blocks.size * @disk.block_size
@@ -166,6 +173,10 @@ pub fn Space.settle(edit self, edit record: Record) {
   claim record.blocks.size == record.size / @disk.block_size
   claim record.size == old record.size
   claim if record.size <= @record_capacity { record.is_inline() }
+  claim if old record.tail is not none and record.tail is not none {
+    identical(self, old self) and identical(record, old record)
+  }
+
   claim @contents(record) == (old self).contents(old record)
 
   if record.is_inline() { return }
@@ -183,6 +194,7 @@ fn Space.choose_ending(self, record: Record, size: Size, wanted: Ending) -> Endi
   claim never panics
   claim (result is not none) == @has_room_for(size, record.blocks.size, record.tail)
   claim if result is some(ending) { @can_end(record, size, ending) }
+  claim if @has_blocks_for(size, record) { result == wanted }
 
   tail_size = size % @disk.block_size
   frees_block = record.tail is some(tail) and @packer.is_alone(tail)
@@ -203,6 +215,7 @@ fn Space.make_room(edit self, edit record: Record, size: Size, ending: Ending) {
   claim @is_valid() and @owns(record) and @spares_others(old self, record, old record)
   claim @is_shaped_for(record, size) and not record.is_inline() and record.size == old record.size
   claim @contents(record) == (old self).contents(old record)
+  claim if ending is :own_block { record.tail is none }
 
   proof offsets_are_in_order(record.size, @disk.block_size)
   was_inline = record.is_inline()
@@ -228,6 +241,7 @@ fn Space.reshape(edit self, edit record: Record, size: Size, ending: Ending) {
   claim @is_valid() and @owns(record) and @spares_others(old self, record, old record)
   claim @is_shaped_for(record, size) and not record.is_inline() and record.size == old record.size
   claim (old record.blocks).is_prefix_of(record.blocks)
+  claim if ending is :own_block { record.tail is none }
   claim @disk.has_same_bytes(old @disk)
 
   @release_tail(edit record)
@@ -462,6 +476,12 @@ pub spec fn Space.has_room_for(self, size: Int, own_blocks: Int, tail: PieceId?)
   held_by_others = @disk.used_blocks() - own_blocks - Int(@frees_block(tail))
   size <= @record_capacity
     or held_by_others + size / @disk.block_size + Int(needs_block) <= @disk.max_blocks
+}
+
+// Whether a file could have `size` bytes all in blocks of its own, without disturbing the others.
+pub spec fn Space.has_blocks_for(self, size: Int, record: Record) -> Bool {
+  held_by_others = @disk.used_blocks() - record.blocks.size - Int(@frees_block(record.tail))
+  held_by_others + size.ceil_div(@disk.block_size) <= @disk.max_blocks
 }
 
 spec fn Space.frees_block(self, tail: PieceId?) -> Bool {
