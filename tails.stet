@@ -134,6 +134,8 @@ pub fn Store.add(edit self, contents: [u8]) -> FileId fails Problem {
     @contents(result) == contents and @leaves_others_alone(old self, result)
   }
 
+  claim if succeeds { @has_best_fit(result) }
+
   if not @space.can_add(contents.size) { fail :full }
 
   file = @create()
@@ -171,6 +173,9 @@ pub fn Store.close(edit self, file: FileId) fails Problem {
   claim @contents(file) == (old self).contents(file)
   claim @leaves_others_alone(old self, file) and @keeps_tail_in_place(old self, file)
 
+  // A tail that this packs gets the best fit, and one that already had it keeps it.
+  claim if (old self).tail_of(file) is none or (old self).has_best_fit(file) { @has_best_fit(file) }
+
   edit slot = @slots[@find_open(file)]
   @space.settle(edit slot.record)
   slot.state = :closed
@@ -191,6 +196,7 @@ pub fn Store.append(edit self, file: FileId, bytes: [u8]) fails Problem {
   }
 
   claim if bytes.is_empty() { identical(self, old self) }
+  claim if succeeds and not bytes.is_empty() { @has_best_fit(file) }
 
   // A growing file is only packed if there aren't enough free blocks for it to have its own.
   claim if succeeds and not bytes.is_empty() and @tail_of(file) is not none {
@@ -483,6 +489,10 @@ spec fn Store.keeps(self, was: Store, file: FileId) -> Bool {
 
 spec fn Store.tail_of(self, file: FileId) -> PieceId? {
   if @has(file) { @slots[file.slot].record.tail } else { none }
+}
+
+spec fn Store.has_best_fit(self, file: FileId) -> Bool {
+  if @tail_of(file) is some(tail) { @space.packer.is_best_fit(tail) }
 }
 
 // Whether a file that had a tail, and still has one, has it in the same place.

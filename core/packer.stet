@@ -127,11 +127,16 @@ pub fn Packer.add_to_best_gap(edit self, size: Size) -> PieceId? {
     identical(self, old self) and every id: PieceId { not @fits(id, size) }
   }
 
+  claim if result is some(tail) { @is_best_fit(tail) }
+
   proof gaps_have_their_bits(self)
   proof room_is_in_a_gap(self, size, nothing)
   tail = @first_gap[try @gap_sizes.first_from(size)]
   @unlist_gap(tail)
   @pieces[tail].kind = :tail
+
+  // A gap has no gaps beside it.
+  prove @span_of(tail) == (old self).size_of(tail)
   @shrink(tail, size)
   tail
 }
@@ -149,7 +154,9 @@ pub fn Packer.add_to_new_block(edit self, block: Block, size: Size) -> PieceId {
   }
 
   claim @shared_blocks == old @shared_blocks + 1
+  claim @is_best_fit(result)
 
+  proof room_is_in_a_gap(self, size, nothing)
   proof set_of_blocks_is_small(@shared)
   tail = @link(Piece { block, size: u16(size), kind: :tail })
   @shared_blocks += 1
@@ -165,6 +172,7 @@ pub fn Packer.shrink(edit self, tail: PieceId, size: Size) {
   claim never panics except [Packer.new_piece]
   claim @is_tail(tail) and @size_of(tail) == size and @starts_as_in(old self, tail)
   claim @has_same_tails(old self, except: tail)
+  claim @span_of(tail) == (old self).span_of(tail) and @has_no_new_gaps(old self, beside: tail)
   claim identical(@shared, old @shared) and @shared_blocks == old @shared_blocks
 
   freed = @pieces[tail].size - size
@@ -245,6 +253,8 @@ fn Packer.add_gap_after(edit self, tail: PieceId, size: Size) {
   claim @lists_are_valid() and @vacant_is_valid() and @tiles_blocks(nothing, 0)
   claim @loses_no_piece(except: nothing)
   claim @has_same_tails(old self, except: nothing)
+  claim @span_of(tail) == (old self).span_of(tail) + size
+  claim @has_no_new_gaps(old self, beside: tail)
   claim identical(@shared, old @shared) and @shared_blocks == old @shared_blocks
 
   merged_size = size + @absorb(@pieces[tail].after)
@@ -426,6 +436,21 @@ pub spec fn Packer.is_best_gap(self, gap: PieceId, size: Int) -> Bool {
   @fits(gap, size) and every id: PieceId {
     if @fits(id, size) { @size_of(gap) <= @size_of(id) }
   }
+}
+
+// Whether a tail, if it were lifted out, would fit in no smaller gap than the one it left. If it's
+// alone in its block, that means in no other block's gap. This goes by where the tail has ended up,
+// so it doesn't matter which calls put it there.
+pub spec fn Packer.is_best_fit(self, tail: PieceId) -> Bool {
+  opaque
+
+  every id: PieceId {
+    if @fits(id, @size_of(tail)) and not @is_beside(id, tail) { @size_of(id) >= @span_of(tail) }
+  }
+}
+
+spec fn Packer.is_beside(self, id: PieceId, tail: PieceId) -> Bool {
+  id == @piece(tail).before or id == @piece(tail).after
 }
 
 pub spec fn Packer.starts_as_in(self, was: Packer, id: PieceId) -> Bool {

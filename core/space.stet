@@ -118,6 +118,7 @@ pub fn Space.append(edit self, edit record: Record, bytes: [u8], wanted: Ending)
   claim result or (identical(self, old self) and identical(record, old record))
   claim if result { @contents(record) == (old self).contents(old record) + bytes }
   claim if bytes.is_empty() { identical(self, old self) and identical(record, old record) }
+  claim if result and not bytes.is_empty() { @has_best_fit(record) }
   claim if result and not bytes.is_empty() and record.tail is not none and wanted is :own_block {
     not (old self).has_blocks_for(record.size, old record)
   }
@@ -173,6 +174,7 @@ pub fn Space.settle(edit self, edit record: Record) {
   claim record.blocks.size == record.size / @disk.block_size
   claim record.size == old record.size
   claim if record.size <= @record_capacity { record.is_inline() }
+  claim if old record.tail is none { @has_best_fit(record) }
   claim if old record.tail is not none and record.tail is not none {
     identical(self, old self) and identical(record, old record)
   }
@@ -216,6 +218,7 @@ fn Space.make_room(edit self, edit record: Record, size: Size, ending: Ending) {
   claim @is_shaped_for(record, size) and not record.is_inline() and record.size == old record.size
   claim @contents(record) == (old self).contents(old record)
   claim if ending is :own_block { record.tail is none }
+  claim @has_best_fit(record)
 
   proof offsets_are_in_order(record.size, @disk.block_size)
   was_inline = record.is_inline()
@@ -242,6 +245,7 @@ fn Space.reshape(edit self, edit record: Record, size: Size, ending: Ending) {
   claim @is_shaped_for(record, size) and not record.is_inline() and record.size == old record.size
   claim (old record.blocks).is_prefix_of(record.blocks)
   claim if ending is :own_block { record.tail is none }
+  claim @has_best_fit(record)
   claim @disk.has_same_bytes(old @disk)
 
   @release_tail(edit record)
@@ -290,6 +294,7 @@ fn Space.pack_last_block(edit self, edit record: Record) {
   claim never panics except [Packer.new_piece]
   claim @is_valid() and @holds(record) and @spares_others(old self, record, old record)
   claim record.size == old record.size and record.tail is not none
+  claim @has_best_fit(record)
   claim @contents(record) == (old self).contents(old record)
 
   tail_size = record.size % @disk.block_size
@@ -312,6 +317,7 @@ fn Space.place_tail(edit self, edit record: Record, size: Size) {
   claim never panics except [Packer.new_piece]
   claim @is_valid() and @owns(record) and @spares_others(old self, record, old record)
   claim record.tail is some(tail) and @packer.size_of(tail) == size
+  claim @has_best_fit(record)
   claim @disk.has_same_bytes(old @disk)
 
   record.tail = @packer.add_to_best_gap(size) else {
@@ -482,6 +488,10 @@ pub spec fn Space.has_room_for(self, size: Int, own_blocks: Int, tail: PieceId?)
 pub spec fn Space.has_blocks_for(self, size: Int, record: Record) -> Bool {
   held_by_others = @disk.used_blocks() - record.blocks.size - Int(@frees_block(record.tail))
   held_by_others + size.ceil_div(@disk.block_size) <= @disk.max_blocks
+}
+
+spec fn Space.has_best_fit(self, record: Record) -> Bool {
+  if record.tail is some(tail) { @packer.is_best_fit(tail) }
 }
 
 spec fn Space.frees_block(self, tail: PieceId?) -> Bool {

@@ -188,6 +188,13 @@ spec fn Packer.free_in(self, id: PieceId) -> Int {
   if @piece(id).kind is :gap { @size_of(id) } else { 0 }
 }
 
+// Whether each gap that isn't beside this tail was already there.
+spec fn Packer.has_no_new_gaps(self, was: Packer, beside: PieceId) -> Bool {
+  every id: PieceId {
+    if @piece(id).kind is :gap and not @is_beside(id, beside) { was.is_gap_of(id, @size_of(id)) }
+  }
+}
+
 // The nearest tail on each side of this one, or `nothing`.
 spec fn Packer.tail_before(self, tail: PieceId) -> PieceId {
   before = @piece(tail).before
