@@ -95,7 +95,8 @@ pub type Store { space: Space, slots: List<Slot> = [], vacant: List<Size> = [] }
   claim every method {
     @space.has_same_layout(old @space) and @keeps_ids_expired(old self)
   }
-  // A new record is only made when every other is in use.
+  // A new record, with its room, is only made when every other is in use.
+  claim @space.room_bytes() == @slots.size * @space.record_capacity
   claim every method {
     @slots.size <= old @slots.size + Int((old @slots).all(slot => slot.state is not :vacant))
   }

@@ -29,6 +29,8 @@ pub type Disk {
   claim every method {
     @block_size == old @block_size and @max_blocks == old @max_blocks
   }
+  // A block is only given memory when every one that has some is in use.
+  claim every method { @touched == max(old @touched, @used_blocks()) }
 
 pub fn Disk.new(block_size: BlockSize, max_blocks: BlockCount) -> Disk {
   claim result.block_size == block_size and result.max_blocks == max_blocks

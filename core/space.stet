@@ -48,7 +48,7 @@ pub fn Space.new(block_size: BlockSize, record_capacity: Size, max_blocks: Block
   claim never panics
   claim result.is_valid() and result.disk.used_blocks() == 0 and result.packer.shared_blocks == 0
   claim result.disk.block_size == block_size and result.disk.max_blocks == max_blocks
-  claim result.record_capacity == record_capacity
+  claim result.record_capacity == record_capacity and result.room_bytes() == 0
   claim every block: Block { not result.disk.is_used(block) }
   claim every id: PieceId { not result.packer.is_tail(id) }
 
@@ -61,6 +61,7 @@ pub fn Space.new_record(edit self) -> Record {
     and identical(@packer, old @packer)
     and @has_same_layout(old self)
   claim @holds(result) and result.size == 0 and result.is_inline()
+  claim @room_bytes() == (old self).room_bytes() + @record_capacity
   claim every other: Record {
     if (old self).holds(other) {
       @holds(other) and @are_apart(other, result) and @are_apart(result, other)
@@ -421,6 +422,8 @@ pub spec fn Space.is_own(self, block: Block) -> Bool {
 }
 
 pub spec fn Space.own_blocks(self) -> Int { @disk.used_blocks() - @packer.shared_blocks }
+
+pub spec fn Space.room_bytes(self) -> Int { @rooms.size }
 
 // Whether all that a record names has been handed out, and it names no block twice.
 pub spec fn Space.owns(self, record: Record) -> Bool {
