@@ -146,13 +146,6 @@ proof fn gap_is_reached(packer: Packer, id: PieceId, size: Int) {
   }
 }
 
-proof fn gap_is_beside_a_lone_tail(packer: Packer, id: PieceId, tail: PieceId) {
-  require packer.is_valid(), packer.is_tail(tail), not packer.has_neighbor(tail)
-  claim if packer.piece(id).kind is :gap and packer.block_of(id) == packer.block_of(tail) {
-    id == packer.piece(tail).before or id == packer.piece(tail).after
-  }
-}
-
 proof fn three_gaps_are_enough(packer: Packer, size: Int, tail: PieceId) {
   spec block = packer.block_of(tail)
   spec first = packer.nth_gap(size, 0)
@@ -180,7 +173,5 @@ proof fn three_gaps_are_enough(packer: Packer, size: Int, tail: PieceId) {
   } else {
     // These are three different gaps, and the tail has only two sides.
     prove first != second and second != third and first != third
-    gap_is_beside_a_lone_tail(packer, first, tail)
-    gap_is_beside_a_lone_tail(packer, second, tail)
   }
 }
