@@ -1,16 +1,22 @@
 # Notes
 
 ## Open questions about the spec
+- **Should a store refuse another store's id?** It can't tell. With two stores, `b.remove(id)` with
+  an id from `a` silently removes one of b's files, and `b.read(id)` returns it. To refuse that, each
+  store would need a tag, from its caller or from Random, which every importer would have to grant.
 - **Should a store outlive its process?** SPEC.md speaks of a disk, but gives no format and says
   nothing of restarts or crashes. The blocks are in memory, and nothing is saved.
 - **Do files have names?** SPEC.md gives none. A file has an id, like an inode number, and callers
-  keep their own names or folders.
+  keep their own names or folders. An id can be compared, but not printed, sorted or saved.
 - **May a tail be moved to close a gap?** "Never alters a neighbor's bytes" is read strictly: a
   neighbor isn't even moved. So a tail needs one gap that's large enough, and two small gaps in a
-  block don't add up.
+  block don't add up: a store can refuse 1,500 bytes as full while a block has 2,096 free.
 - **Does the room in a record count as space used?** The report counts all of it, for every file,
   and charges plain rounding nothing for records. So empty files, or files that end exactly on a
-  block, take more here than with plain rounding.
+  block, take more here than with plain rounding. Neither side counts other bookkeeping, which is
+  over 100 bytes for each file, and `max_blocks` limits neither that nor the records.
+- **Should freed blocks be erased, or given back to the system?** They're only reused, so a store
+  keeps the memory of its fullest moment, with removed files' bytes in it. No call can read those.
 
 ## Rules that must always hold
 1. I read back exactly what I wrote, whatever forms my file has been through.
@@ -35,5 +41,3 @@
 - If no block is free, an open file grows in the best gap, and so can be packed while it's open.
 - A file has one open state and not a count, so opening it twice is refused.
 - Truncating never extends a file with zeros.
-- An id works only with the store that it came from. In another store it may find some other file.
-- Freed blocks are reused, but not erased or given back to the system. No call can read what they held.
