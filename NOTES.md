@@ -1,22 +1,10 @@
 # Notes
 
 ## Open questions about the spec
-- **Should a store refuse another store's id?** It can't tell. With two stores, `b.remove(id)` with
-  an id from `a` silently removes one of b's files, and `b.read(id)` returns it. To refuse that, each
-  store would need a tag, from its caller or from Random, which every importer would have to grant.
-- **Should a store outlive its process?** SPEC.md speaks of a disk, but gives no format and says
-  nothing of restarts or crashes. The blocks are in memory, and nothing is saved.
-- **Do files have names?** SPEC.md gives none. A file has an id, like an inode number, and callers
-  keep their own names or folders. An id can be compared, but not printed, sorted or saved.
-- **May a tail be moved to close a gap?** "Never alters a neighbor's bytes" is read strictly: a
-  neighbor isn't even moved. So a tail needs one gap that's large enough, and two small gaps in a
-  block don't add up: a store can refuse 1,500 bytes as full while a block has 2,096 free.
-- **Does the room in a record count as space used?** The report counts all of it, for every file,
-  and charges plain rounding nothing for records. So empty files, or files that end exactly on a
-  block, take more here than with plain rounding. Neither side counts other bookkeeping, which is
-  over 100 bytes for each file, and `max_blocks` limits neither that nor the records.
-- **Should freed blocks be erased, or given back to the system?** They're only reused, so a store
-  keeps the memory of its fullest moment, with removed files' bytes in it. No call can read those.
+- **Should loading take a limit on memory?** It takes none for what an image only says is there. But
+  each record that an image really lists gets its whole room, as it had in the saved store, so a
+  sound image of 9 KB can take 65 MB if its layout has the largest records. Refusing that would break
+  rule 12, so there's no limit. A caller who loads strangers' images can use `tasks.isolated`.
 
 ## Rules that must always hold
 1. I read back exactly what I wrote, whatever forms my file has been through.
@@ -31,6 +19,9 @@
 9. A removed file's id never finds anything again.
 10. A store's memory goes by the most files and blocks that it has had at once, and not by how
     large each file has ever been.
+11. What I saved is what I load: each id finds the same bytes, and a removed id finds nothing.
+12. A store that I saved always loads, in no more blocks than it had.
+13. Whatever bytes I load, I get a refusal or a store that keeps every rule.
 
 ## Other rules that a user would notice
 - A file that's larger than its record's room has its tail in a block, even if the tail alone would
@@ -41,3 +32,12 @@
 - If no block is free, an open file grows in the best gap, and so can be packed while it's open.
 - A file has one open state and not a count, so opening it twice is refused.
 - Truncating never extends a file with zeros.
+- An id is for its own store, and those loaded from its images. Another store's id isn't detected.
+- No call moves a neighbor's tail, so gaps add up only on loading.
+- The report charges each record's whole room, and no other bookkeeping.
+- Freed blocks are reused, and not erased.
+- A loaded store keeps the records of removed files, so that their ids stay missing. So the most files
+  that it has had, for its memory and its image's size, counts those of the store that was saved.
+- A record that 2^56 files have been removed from is never used again. Only a forged image gets there.
+- Empty input, or input that starts differently from an image, isn't an image. Any other that's cut
+  short is damaged. A version is only unknown if its checksum is right, and is otherwise damaged.
