@@ -86,6 +86,11 @@ type State = vacant | open | closed
 // A place for one file. The generation counts the files that have been removed from it.
 type Slot { generation: Size = 0, state: State, record: Record }
 
+// No file has this generation. A slot that reaches it is never used again, so no id is given twice.
+const last_generation = 1 << 56
+
+fn Slot.is_reusable(self) -> Bool { @state is :vacant and @generation < last_generation }
+
 pub type Store { space: Space, slots: List<Slot> = [], vacant: List<Size> = [] }
   // A closed file that fits inside its record never holds a data block, or a part of one.
   claim every slot in @slots {
@@ -107,21 +112,22 @@ pub type Store { space: Space, slots: List<Slot> = [], vacant: List<Size> = [] }
   claim every slot in @slots {
     if slot.state is :vacant { slot.record.size == 0 and slot.record.is_inline() }
   }
-  // The vacant list has just the vacant slots, and has none twice.
+  claim every slot in @slots { slot.state is :vacant or slot.generation < last_generation }
+  // The vacant list has just the reusable slots, and has none twice.
   claim every index, slot in @slots {
-    if slot.state is :vacant { @vacant.has(index) }
+    if slot.is_reusable() { @vacant.has(index) }
   }
-  claim every index in @vacant { index < @slots.size and @slots[index].state is :vacant }
+  claim every index in @vacant { index < @slots.size and @slots[index].is_reusable() }
   claim every i in 0..@vacant.size {
     every j in 0..i { @vacant[i] != @vacant[j] }
   }
   claim every method {
     @space.has_same_layout(old @space) and @keeps_ids_expired(old self)
   }
-  // A new record, with its room, is only made when every other is in use.
+  // A new record, with its room, is only made when no other can be reused.
   claim @space.room_bytes() == @slots.size * @space.record_capacity
   claim every method {
-    @slots.size <= old @slots.size + Int((old @slots).all(slot => slot.state is not :vacant))
+    @slots.size <= old @slots.size + Int((old @slots).all(slot => not slot.is_reusable()))
   }
 
 pub fn Store.new(layout: Layout = Layout {}) -> Store {
@@ -260,7 +266,7 @@ pub fn Store.truncate(edit self, file: FileId, size: Size) fails Problem {
 
 // Removes a file, open or closed, and frees its space.
 pub fn Store.remove(edit self, file: FileId) fails Problem {
-  claim never panics except [Packer.new_piece, Slot.vacate]
+  claim never panics except [Packer.new_piece]
   claim terminates
   claim if (old self).has(file) { succeeds } else { fails :missing }
   claim if succeeds { not @has(file) } else { identical(self, old self) }
@@ -270,8 +276,9 @@ pub fn Store.remove(edit self, file: FileId) fails Problem {
 
   edit slot = @slots[@find(file)]
   @space.truncate(edit slot.record, 0)
-  slot.vacate()
-  @vacant.push(file.slot)
+  slot.state = :vacant
+  slot.generation += 1
+  if slot.is_reusable() { @vacant.push(file.slot) }
   proof one_file_changed(@space, @slots, old @space, old @slots, file.slot)
 }
 
@@ -464,12 +471,6 @@ fn Store.find_open(self, file: FileId) -> Size fails Problem {
   index = @find(file)
   if @slots[index].state is not :open { fail :not_open }
   index
-}
-
-// This panics once 2^56 files have been removed from one slot.
-fn Slot.vacate(edit self) {
-  @state = :vacant
-  @generation += 1
 }
 
 fn Store.add_slot(edit self) -> Size {

@@ -51,6 +51,18 @@ test "a removed file's id doesn't find the file that takes its place" {
   expect store.remove(gone) fails :missing
 }
 
+test "a record that has run out of ids isn't used again" {
+  var store = small_store()
+  store.remove(store.create())
+  store.slots[0].generation = (1 << 56) - 1
+  last = store.add("last")
+  store.remove(last)
+  fresh = store.add("new")
+
+  expect last.slot == 0 and fresh.slot == 1
+  expect not store.has(last) and store.files() == [fresh]
+}
+
 test "an append that doesn't fit adds nothing, and fits once space is freed" {
   var store = small_store(2)
   other = store.create()
