@@ -3,12 +3,13 @@
 
 pub module
 
-part proofs/store
+part image, proofs/store
 
 import ./core/disk { Block }
 import ./core/packer { Packer, PieceId }
 import ./core/report
 import ./core/space { Record, Space, other_file_is_spared }
+import ./core/stream { Writer }
 
 // From 1 to 65,536 bytes.
 pub type BlockSize = disk.BlockSize
