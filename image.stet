@@ -1,4 +1,4 @@
-// Saves a store as an image. FORMAT.md describes the bytes.
+// Saves a store as an image, and loads one. FORMAT.md describes the bytes.
 
 part of tails
 
@@ -75,4 +75,94 @@ fn Store.save_file<E>(self, index: Size, edit image: Writer, write: fn([u8]) fai
     image.flush_if_full(write)
     done += run.size
   }
+}
+
+// Makes a store with an image's layout, ids and contents. Its files are all closed, and their tails
+// are packed afresh.
+pub fn Store.load(image: [u8]) -> Store fails ImageProblem {
+  claim never panics except [Packer.new_piece]
+
+  var at: Size = 0
+  Store.load_from(() => streams.next_from(image, edit at))
+}
+
+// Loads an image from the pieces that `next` returns, until it returns none. They may have any
+// sizes. If `next` fails, this stops, and fails in the same way.
+pub fn Store.load_from<E>(next: fn() -> List<u8>? fails E) -> Store fails E | ImageProblem {
+  var image = Reader.new()
+  check_start(edit image, next)
+
+  block_size = BlockSize.of(image.number(next)) else fail ImageProblem.damaged
+  record_capacity = image.number(next)
+  max_blocks = BlockCount.of(image.number(next)) else fail ImageProblem.damaged
+  slot_count = image.number(next)
+  image.check_checksum(next)
+  if record_capacity >= block_size { fail ImageProblem.damaged }
+
+  // A record's room may be large, so none is made until they've all been seen to be there.
+  var saved = List<SavedSlot>()
+  for _ in 0..slot_count { saved.push(load_slot(edit image, next)) }
+  image.check_checksum(next)
+
+  var store = Store.with_slots(Layout { block_size, record_capacity, max_blocks }, saved)
+  for _ in 0..saved.count(slot => slot.has_file) { load_file(edit store, edit image, next) }
+  image.check_checksum(next)
+  if image.has(1, next) { fail ImageProblem.damaged }
+  store
+}
+
+fn check_start<E>(edit image: Reader, next: fn() -> List<u8>? fails E) fails E | ImageProblem {
+  if not image.has(1, next) { fail ImageProblem.not_an_image }
+  for byte in signature.bytes {
+    if image.bytes(1, next)[0] != byte { fail ImageProblem.not_an_image }
+  }
+
+  is_known = image.bytes(8, next).le64(0) == version
+  image.check_checksum(next)
+  if not is_known { fail ImageProblem.unknown_version }
+}
+
+type SavedSlot { generation: Size, has_file: Bool }
+  where not has_file or generation < last_generation
+
+fn load_slot<E>(edit image: Reader, next: fn() -> List<u8>? fails E) -> SavedSlot
+    fails E | ImageProblem {
+  generation = image.number(next)
+  match image.bytes(1, next)[0] {
+    0 => SavedSlot { generation, has_file: false }
+    1 if generation < last_generation => SavedSlot { generation, has_file: true }
+    else => fail ImageProblem.damaged
+  }
+}
+
+// Makes a store with these slots. Their files are empty, and stay open until they've been loaded.
+fn Store.with_slots(layout: Layout, saved: [SavedSlot]) -> Store {
+  var space = Space.new(layout.block_size, layout.record_capacity, layout.max_blocks)
+  var slots = List<Slot>(), vacant = List<Size>()
+  for index, each in saved {
+    state: State = if each.has_file { :open } else { :vacant }
+    slots.push(Slot { generation: each.generation, state, record: space.new_record() })
+    if slots[index].is_reusable() { vacant.push(index) }
+  }
+
+  Store { space, slots, vacant }
+}
+
+// This makes the calls that a user would, so no image can break a rule that those keep.
+fn load_file<E>(edit store: Store, edit image: Reader, next: fn() -> List<u8>? fails E)
+    fails E | ImageProblem {
+  index = image.number(next)
+  slot = store.slots.get(index) else fail ImageProblem.damaged
+  file = FileId { slot: index, generation: slot.generation }
+
+  // The size may be false, so the file only grows as its bytes arrive.
+  var left = image.number(next)
+  while left > 0 {
+    bytes = image.bytes(min(left, store.space.disk.block_size), next)
+    store.append(file, bytes) catch _ { fail ImageProblem.damaged }
+    left -= bytes.size
+  }
+
+  // This refuses a file that's listed twice, or in a vacant slot.
+  store.close(file) catch _ { fail ImageProblem.damaged }
 }

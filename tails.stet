@@ -5,11 +5,12 @@ pub module
 
 part image, proofs/store
 
+import streams
 import ./core/disk { Block }
 import ./core/packer { Packer, PieceId }
 import ./core/report
 import ./core/space { Record, Space, other_file_is_spared }
-import ./core/stream { Writer }
+import ./core/stream { Reader, Writer }
 
 // From 1 to 65,536 bytes.
 pub type BlockSize = disk.BlockSize
@@ -40,6 +41,9 @@ Problem is Shown {
   }
 }
 
+// Why an image wasn't loaded: `not_an_image`, `unknown_version` or `damaged`.
+pub type ImageProblem = stream.ImageProblem
+
 // Where a tail starts: the number of a shared block, and an offset in it.
 pub type Place = disk.Place
 
@@ -55,7 +59,7 @@ pub data FileInfo { size: Size, is_open: Bool, form: Form, own_blocks: Size }
 pub type Report = report.Report
 
 // Refers to a file. Once the file is removed, its id never finds anything again. Nothing ties an id
-// to one store, so use it only with the store that it came from.
+// to one store, so use it only with the store that it came from, and those loaded from its images.
 pub type FileId { slot: Size, generation: Size }
 
 FileId is Equal

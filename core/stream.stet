@@ -1,4 +1,4 @@
-// Writes an image's fields in pieces, and keeps its checksum. FORMAT.md says what they are.
+// Writes and reads an image's fields in pieces, and keeps its checksum. FORMAT.md describes them.
 
 import crc
 
@@ -26,4 +26,50 @@ pub fn Writer.flush_if_full<E>(edit self, write: fn([u8]) fails E) fails E {
 pub fn Writer.flush<E>(edit self, write: fn([u8]) fails E) fails E {
   write(@pending)
   @pending.clear()
+}
+
+// Why an image was refused.
+pub type ImageProblem = not_an_image | unknown_version | damaged
+
+ImageProblem is Shown {
+  fn text(self) -> Text {
+    match self {
+      :not_an_image => "this isn't an image of a store"
+      :unknown_version => "the image has a version that this program doesn't know"
+      :damaged => "the image is damaged"
+    }
+  }
+}
+
+// Each method calls `next` for as many pieces as it needs. The bytes from `at` on are still unread.
+pub type Reader { buffer: List<u8> = [], at: Size = 0, checksum: u64 = 0 } where at <= buffer.size
+
+pub fn Reader.new() -> Reader { Reader {} }
+
+// Says whether there are `count` more bytes before the input ends.
+pub fn Reader.has<E>(edit self, count: Size, next: fn() -> List<u8>? fails E) -> Bool fails E {
+  while @buffer.size - @at < count {
+    piece = next() else return false
+    @buffer.remove_range(0, replace(edit @at, 0))
+    @buffer.extend(piece)
+  }
+
+  true
+}
+
+pub fn Reader.bytes<E>(edit self, count: Size, next: fn() -> List<u8>? fails E) -> edit [u8]
+    fails E | ImageProblem {
+  if not @has(count, next) { fail ImageProblem.damaged }
+  @checksum = crc.crc64(@checksum, @buffer[@at..@at + count])
+  @at += count
+  @buffer[@at - count..@at]
+}
+
+pub fn Reader.number<E>(edit self, next: fn() -> List<u8>? fails E) -> Size fails E | ImageProblem {
+  Size.of(@bytes(8, next).load_le64(0)) else fail ImageProblem.damaged
+}
+
+pub fn Reader.check_checksum<E>(edit self, next: fn() -> List<u8>? fails E) fails E | ImageProblem {
+  if not @has(8, next) or @buffer.load_le64(@at) != @checksum { fail ImageProblem.damaged }
+  @at += 8
 }

@@ -94,3 +94,150 @@ test "a failure to write is passed back, and nothing more is written" {
     expect calls == at_piece
   }
 }
+
+fn reloaded(store: Store) -> Store { Store.load(store.save()) }
+
+fn id(text: Str) -> FileId { FileId.from_text(text) else panic("{text} isn't an id") }
+
+fn expect_same_files(loaded: Store, saved: Store) {
+  expect Set.of(loaded.files()) == Set.of(saved.files())
+  for file in saved.files() {
+    expect loaded.read(file) == saved.read(file) and not loaded.info(file).is_open
+  }
+}
+
+test "an image of version 1 loads" {
+  var store = Store.load(version_1_image())
+  expect store.files().size == 3 and store.read(id("0-0")) == "hello, world"
+  expect store.read(id("1-1")) == "hi" and store.read(id("3-0")) == "tail"
+  expect store.report().used_bytes() == 2 * 8 + 3 * 2
+
+  expect store.add("x".repeat(3 * 8 + 1)) fails :full
+  expect store.add("x".repeat(3 * 8)) == id("2-1")
+}
+
+test "a file that was open is loaded closed, with what had been written to it" {
+  (store, files) = three_files()
+  var loaded = reloaded(store)
+  expect_same_files(loaded, store)
+  expect loaded.append(files[2], "more") fails :not_open
+
+  report = loaded.report()
+  expect report.content_bytes == 5504 and report.used_bytes() == 8576
+  expect report.used_blocks() == 2 and report.shared_blocks == 1
+}
+
+test "an open file that was cut down is loaded into its record" {
+  var store = Store.new()
+  file = store.create()
+  store.append(file, "line\n".repeat(1000))
+  store.truncate(file, 100)
+  expect store.report().used_blocks() == 1
+
+  loaded = reloaded(store)
+  expect_same_files(loaded, store)
+  expect loaded.info(file).form == :in_record and loaded.report().used_blocks() == 0
+}
+
+// Best fit would need three blocks for these, in the order of their ids or of their sizes.
+test "a store that's exactly full loads" {
+  var store = Store.new(Layout { block_size: 1000, record_capacity: 100, max_blocks: 2 })
+  files = List.filled_by(6, _ => store.create())
+  for (index, size) in [(0, 500), (2, 300), (4, 200), (1, 400), (3, 400), (5, 200)] {
+    store.append(files[index], "{index}".repeat(size))
+    store.close(files[index])
+  }
+
+  var loaded = reloaded(store)
+  expect_same_files(loaded, store)
+  expect loaded.report().used_blocks() == 2
+  expect loaded.add("x".repeat(101)) fails :full
+  expect loaded.add("x".repeat(100)) succeeds
+}
+
+test "loading closes a block's gaps" {
+  var store = Store.new(Layout { max_blocks: 1 })
+  files = ["a", "b", "c"].map(letter => store.add(letter.repeat(1000)))
+  store.remove(files[1])
+  expect store.add("x".repeat(1500)) fails :full
+
+  var loaded = reloaded(store)
+  expect_same_files(loaded, store)
+  expect loaded.add("x".repeat(1500)) succeeds
+}
+
+test "loading merges blocks that are half empty" {
+  set_time_limit(120s)
+  var store = Store.new()
+  mail = "mail ".repeat(200)
+  files = List.filled_by(100_000, _ => store.add(mail))
+  for index in 1..files.size by 2 { store.remove(files[index]) }
+  expect store.report().used_blocks() == 25_000
+
+  image = store.save()
+  expect image.size <= 53_201_000 and Store.load(image).report().used_blocks() == 12_500
+}
+
+test "a removed file stays missing, whatever is added and however often it's saved" {
+  var store = Store.new()
+  kept = store.add("keep").text()
+  secret = store.add("SECRET".repeat(200))
+  gone = secret.text()
+  store.remove(secret)
+
+  // This decides whether the removed file's record is in use when it's saved.
+  if each(true, false) {
+    file = store.create()
+    store.append(file, "public" + "SECRET".repeat(200))
+    store.truncate(file, 6)
+  }
+
+  var loaded = reloaded(store)
+  expect loaded.read(id(kept)) == "keep"
+  expect loaded.read(id(gone)) fails :missing
+  for _ in 0..10 { _ = loaded.add("later") }
+  expect loaded.read(id(gone)) fails :missing
+  expect reloaded(loaded).read(id(gone)) fails :missing
+  expect FileId.from_text("") is none and FileId.from_text("{kept} ") is none
+}
+
+test "an empty store with the smallest layout loads" {
+  var store = reloaded(Store.new(Layout { block_size: 1, record_capacity: 0, max_blocks: 0 }))
+  expect store.files().is_empty()
+  expect store.add("") succeeds
+  expect store.add("x") fails :full
+}
+
+test "an image loads the same however it's split" {
+  (store, _) = three_files()
+  image = store.save()
+  whole = Store.load(image)
+
+  // An empty piece isn't the end.
+  sizes = each([1, 1], [0, 7], [9, 4096], [100_000, 0])
+  var rest = image[..], calls = 0
+  loaded = Store.load_from(() => {
+    if rest.is_empty() { return none }
+    piece = copy rest.first_items(sizes[calls % 2])
+    rest = rest[piece.size..]
+    calls += 1
+    piece
+  })
+
+  expect_same_files(loaded, store)
+  expect store.files().all(file => loaded.info(file) == whole.info(file))
+}
+
+test "a failure to read is passed back, even in place of the end" {
+  image = version_1_image()
+  for at_piece in 0..=image.size {
+    var calls = 0
+    expect Store.load_from(() => {
+      calls += 1
+      if calls > at_piece { fail DiskFailed { at_piece } }
+      copy image[calls - 1..calls]
+    }) fails DiskFailed { .. }
+
+    expect calls == at_piece + 1
+  }
+}
