@@ -1,4 +1,5 @@
-// Fills stores far beyond what the other tests do, and checks every byte and block.
+// Fills stores far beyond what the other tests do, and checks every byte and block, both in them
+// and in the stores that their images give.
 import random
 import tails { FileId, Layout, Store }
 
@@ -35,7 +36,15 @@ fn churn(layout: Layout, file_count: Size) {
   report = store.report()
   check(report.rounded_bytes() > 2 * report.used_bytes(), "packing at least halves the space")
 
+  var loaded = Store.load(store.save())
+  check(loaded.report().used_blocks() < report.used_blocks(), "loading gives blocks back")
+
   rng.shuffle(edit files)
+  read_and_remove(edit store, files, source)
+  read_and_remove(edit loaded, files, source)
+}
+
+fn read_and_remove(edit store: Store, files: [Expected], source: [u8]) {
   for entry in files {
     check(
       store.read(entry.file) == source[entry.start..entry.start + entry.size],

@@ -1,6 +1,7 @@
 // The report counts only blocks and records, so these check the memory that a store really holds.
 
 import sim
+import streams
 import tails { FileId, Layout, Store }
 import tasks
 
@@ -99,4 +100,26 @@ fn go_up_and_down(edit store: Store, file: FileId) {
     store.truncate(file, size - 5)
     store.append(file, "12345")
   }
+}
+
+// Each has just under 8 MB of blocks, in one file or in thousands.
+fn store_of_8_mb(file_size: Size) -> Store {
+  var store = Store.new()
+  contents = "x".repeat(file_size)
+  for _ in 0..8_000_000 / file_size { _ = store.add(contents) }
+  store
+}
+
+test "saving in pieces makes no copy of the store, or of a large file" {
+  store = store_of_8_mb(each(8_000_000, 2000))
+  expect sim.bytes_allocated(() => store.save_with(_ => {})) < 1_000_000
+}
+
+test "loading from pieces makes no copy of the store, or of a large file" {
+  image = store_of_8_mb(each(8_000_000, 2000)).save()
+  tasks.isolated(limits: tasks.Limits { memory: 11_000_000 }, () => {
+    var at: Size = 0
+    store = Store.load_from(() => streams.next_from(image, edit at))
+    expect store.report().content_bytes == 8_000_000
+  })
 }

@@ -29,6 +29,7 @@ type World {
   store: Store,
   files: List<PlainFile> = [],
   removed: List<FileId> = [],
+  most_files: Size = 0,
   rng: random.Rng = random.new(1),
 }
 
@@ -53,6 +54,7 @@ fn World.take_step(edit self, step: Step) {
   }
 
   expect before.refusal(step) is none
+  @most_files = max(@most_files, @files.size)
   @check_removed_ids()
   @check_files()
   @check_partial_reads()
@@ -263,6 +265,39 @@ fn World.gaps(self, tails: [Tail]) -> List<Gap> {
 
 fn blocks_of(tails: [Tail]) -> Set<u32> { Set.of(tails.map(tail => tail.place.block)) }
 
+// Saves the store, and carries on with the one that its image gives.
+fn World.reload(edit self) {
+  image = @store.save()
+  saved_blocks = @store.report().used_blocks()
+  expect image.size <= @files.sum(file => file.contents.size) + 32 * @most_files + 1000
+
+  @store = Store.load(image)
+  for edit file in @files { file.is_open = false }
+  expect @store.report().used_blocks() <= saved_blocks
+  @check_removed_ids()
+  @check_files()
+  @check_space()
+  @check_gaps_are_closed()
+}
+
+// Each shared block's free bytes are all at its end, and no two blocks' tails would fit in one.
+fn World.check_gaps_are_closed(self) {
+  tails = @tails()
+  expect @gaps(tails).all(gap => gap.place.offset + gap.size == @layout.block_size)
+
+  filled = blocks_of(tails).map(block => {
+    tails.filter(tail => tail.place.block == block).sum(tail => tail.size)
+  })
+
+  if filled.sorted() is [least, next, ..] { expect least + next > @layout.block_size }
+}
+
+// Unlike `reload`, this leaves the store its gaps and its open files.
+fn World.check_image(self) {
+  var loaded = copy self
+  loaded.reload()
+}
+
 fn World.check_nothing_is_left_after_removing_all(edit self) {
   while not @files.is_empty() { @take_step(:remove(0)) }
   expect @store.report().used_bytes() == 0
@@ -281,6 +316,42 @@ test "any steps keep the rules with the default layout" (steps: List<Step>) {
   var world = World.new(Layout {})
   for step in steps { world.take_step(step) }
   world.check_nothing_is_left_after_removing_all()
+}
+
+test "a loaded store keeps the rules through any more steps" (
+  layout: SmallLayout,
+  lives: [List<Step>; 3],
+) {
+  var world = World.new(layout)
+  for steps in lives {
+    for step in steps { world.take_step(step) }
+    world.reload()
+  }
+
+  world.check_nothing_is_left_after_removing_all()
+}
+
+// Random runs seldom fill several blocks so exactly that the order of loading matters.
+test "blocks that are exactly full load, whichever files' tails they hold" {
+  var rng = random.new(each(0..100))
+  var world = World.new(Layout { block_size: 20, record_capacity: 1, max_blocks: 5 })
+  var sizes = List<u8>()
+  for _ in 0..5 {
+    (first, second) = (rng.between(2, 9), rng.between(2, 9))
+    sizes.extend([u8(first), u8(second), u8(20 - first - second)])
+  }
+
+  for _ in sizes { world.take_step(:create) }
+  var files = List.filled_by(sizes.size, file => u8(file))
+  rng.shuffle(edit files)
+  for at, file in files {
+    world.take_step(:append(file, :bytes(sizes[at])))
+    world.take_step(:close(file))
+  }
+
+  expect world.store.report().content_bytes == 5 * 20
+  world.reload()
+  world.reload()
 }
 
 // Random runs seldom have another file take just the space that one has given up.
@@ -312,6 +383,7 @@ test "long, crowded runs keep the rules" {
     file = u8(rng.below(256))
     size = u8(rng.below(if rng.chance(0.8) { block_size / 2 + 2 } else { 3 * block_size }))
     world.take_step(world.random_step(edit rng, file, :bytes(size)))
+    world.check_image()
   }
 
   world.check_nothing_is_left_after_removing_all()
@@ -322,7 +394,7 @@ test "long, crowded runs keep the rules with large blocks" {
   (block_size, record_capacity) = each((1000, 500), (4096, 128), (65_535, 0), (65_536, 700))
   var world = World.new(Layout { block_size, record_capacity, max_blocks: each(1, 5, 1000) })
   var rng = random.new(each(0..2))
-  for _ in 0..600 {
+  for at in 0..600 {
     file = u8(rng.below(256))
     nudge = if rng.chance(0.5) { 0 } else { rng.below(5) - 2 }
     size: Amount = match rng.below(8) {
@@ -333,6 +405,7 @@ test "long, crowded runs keep the rules with large blocks" {
     }
 
     world.take_step(world.random_step(edit rng, file, size))
+    if at % 10 == 0 { world.check_image() }
   }
 
   world.check_nothing_is_left_after_removing_all()
