@@ -37,12 +37,22 @@ fn small_files(source: [u8]) {
   })
 
   Console.print("{store.report()}")
+  save_and_load(store)
   rng.shuffle(edit files)
   time("remove at random", file_count, () => {
     for file in files { store.remove(file) }
   })
 
   Console.print("{bytes_read.with_commas()} bytes were read\n")
+}
+
+fn save_and_load(store: Store) {
+  time("save in pieces", file_count, () => store.save_with(_ => {}))
+
+  var image = List<u8>(), loaded = Store.new()
+  time("save whole", file_count, () => image = store.save())
+  time("load", file_count, () => loaded = Store.load(image))
+  Console.print("{loaded.report()}")
 }
 
 fn resize(edit store: Store, file: FileId, contents: [u8]) {
