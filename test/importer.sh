@@ -16,13 +16,28 @@ for file in "$package"/tests/*.tests "$package"/demo/main.stet "$package"/bench/
   sed 's|^import tails |import local/tails |' "$file" > "src/$name"
 done
 
-# README.md's example has to print what README.md shows.
-readme_block() { sed -n "/^\`\`\`$1\$/,/^\`\`\`\$/p" "$package/README.md" | grep -v '^```'; }
-readme_block stet > src/main.stet
-readme_block text > expected.txt
+# Prints one of README.md's blocks, given its language and its number among those.
+readme_block() {
+  awk -v fence="\`\`\`$1" -v wanted="$2" '
+    /^```/ { is_inside = $0 == fence && ++count == wanted; next }
+    is_inside
+  ' "$package/README.md"
+}
+
+# README.md's examples have to print what README.md shows.
+readme_block stet 1 > src/main.stet
+readme_block text 1 > expected.txt
 
 stet check src/demo_main.stet
 stet check src/bench_main.stet
 stet test --only ids
 stet run src/main.stet > printed.txt
+diff expected.txt printed.txt
+
+# The second run finds what the first one saved.
+readme_block stet 2 > src/main.stet
+readme_block text 2 > expected.txt
+stet needs --fix > /dev/null
+stet run src/main.stet > printed.txt
+stet run src/main.stet >> printed.txt
 diff expected.txt printed.txt
