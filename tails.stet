@@ -10,7 +10,7 @@ import ./core/disk { Block }
 import ./core/packer { Packer, PieceId }
 import ./core/report
 import ./core/space { Record, Space, other_file_is_spared }
-import ./core/stream { Reader, Writer }
+import ./core/stream { Reader, Writer, checksum_bytes, number_bytes, sealed }
 
 // From 1 to 65,536 bytes.
 pub type BlockSize = disk.BlockSize
