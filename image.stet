@@ -113,6 +113,7 @@ fn Store.write_file<E>(self, index: Size, edit image: Writer, write: fn([u8]) fa
 // are packed afresh.
 pub fn Store.load(image: [u8]) -> Store fails ImageProblem {
   claim never panics except [Packer.new_piece]
+  claim if succeeds { result.is_closed_and_tight() }
 
   var at: Size = 0
   Store.load_from(() => streams.next_from(image, edit at))
@@ -121,6 +122,8 @@ pub fn Store.load(image: [u8]) -> Store fails ImageProblem {
 // Loads an image from the pieces that `next` returns, until it returns none. They may have any
 // sizes. If `next` fails, this stops, and fails in the same way.
 pub fn Store.load_from<E>(next: fn() -> List<u8>? fails E) -> Store fails E | ImageProblem {
+  claim if succeeds { result.is_closed_and_tight() }
+
   var image = Reader.new()
   check_start(edit image, next)
 
@@ -133,11 +136,11 @@ pub fn Store.load_from<E>(next: fn() -> List<u8>? fails E) -> Store fails E | Im
 
   // A record's room may be large, so none is made until they've all been seen to be there.
   var saved = List<SavedSlot>()
-  for _ in 0..slot_count { saved.push(load_slot(edit image, next)) }
+  for _ in 0..slot_count { saved.push(read_slot(edit image, next)) }
   image.check_checksum(next)
 
   var store = Store.with_slots(Layout { block_size, record_capacity, max_blocks }, saved)
-  for _ in 0..saved.count(slot => slot.has_file) { load_file(edit store, edit image, next) }
+  read_files(edit store, edit image, next)
   image.check_checksum(next)
   if image.has(1, next) { fail ImageProblem.damaged }
   store
@@ -157,7 +160,7 @@ fn check_start<E>(edit image: Reader, next: fn() -> List<u8>? fails E) fails E |
 type SavedSlot { generation: Size, has_file: Bool }
   where not has_file or generation < last_generation
 
-fn load_slot<E>(edit image: Reader, next: fn() -> List<u8>? fails E) -> SavedSlot
+fn read_slot<E>(edit image: Reader, next: fn() -> List<u8>? fails E) -> SavedSlot
     fails E | ImageProblem {
   generation = image.number(next)
   match image.bytes(1, next)[0] {
@@ -169,6 +172,9 @@ fn load_slot<E>(edit image: Reader, next: fn() -> List<u8>? fails E) -> SavedSlo
 
 // Makes a store with these slots. Their files are empty, and stay open until they've been loaded.
 fn Store.with_slots(layout: Layout, saved: [SavedSlot]) -> Store {
+  claim every slot in result.slots { slot.state is not :closed and slot.record.is_empty() }
+  claim every id: PieceId { not result.space.packer.is_tail(id) }
+
   var space = Space.new(layout.block_size, layout.record_capacity, layout.max_blocks)
   var slots = List<Slot>(), vacant = List<Size>()
   for index, each in saved {
@@ -180,22 +186,58 @@ fn Store.with_slots(layout: Layout, saved: [SavedSlot]) -> Store {
   Store { space, slots, vacant }
 }
 
-// This makes the calls that a user would, so no image can break a rule that those keep.
-fn load_file<E>(edit store: Store, edit image: Reader, next: fn() -> List<u8>? fails E)
+// Fills and closes each of the store's files.
+fn read_files<E>(edit store: Store, edit image: Reader, next: fn() -> List<u8>? fails E)
     fails E | ImageProblem {
-  index = image.number(next)
-  slot = store.slots.get(index) else fail ImageProblem.damaged
-  file = FileId { slot: index, generation: slot.generation }
+  proved require every slot in store.slots { slot.record.is_empty() }
+  proved require every id: PieceId { not store.space.packer.is_tail(id) }
+  claim if succeeds { store.is_closed_and_tight() }
+
+  file_count = store.slots.count(slot => slot.state is :open)
+  for done in 0..file_count {
+    invariant store.slots.count(slot => slot.state is :open) == file_count - done
+    invariant store.open_files_are_empty() and store.is_tight()
+
+    spec before = store
+    index = image.number(next)
+    size = image.number(next)
+    slot = store.slots.get(index) else fail ImageProblem.damaged
+    read_file(
+      edit store,
+      FileId { slot: index, generation: slot.generation },
+      size,
+      edit image,
+      next,
+    )
+    proof filling_keeps_it_tight(store, before, index)
+    prove identical(store.slots, before.slots.with_item_at(index, store.slots[index]))
+  }
+}
+
+// This makes the calls that a user would, so no image can break a rule that those keep. They refuse
+// a file that's listed twice, is in a vacant slot, or doesn't fit.
+fn read_file<E>(
+  edit store: Store,
+  file: FileId,
+  size: Size,
+  edit image: Reader,
+  next: fn() -> List<u8>? fails E,
+) fails E | ImageProblem {
+  proved require store.open_files_are_empty() and file.slot < store.slots.size
+  claim if succeeds { store.has_filled(old store, file.slot) }
 
   // The size may be false, so the file only grows as its bytes arrive.
-  var left = image.number(next)
+  var left = size
   while left > 0 {
+    invariant store.changes_only(old store, file.slot)
+    invariant store.is_in(file, :open) == (old store).is_in(file, :open)
+    invariant if store.is_in(file, :open) { store.has_best_fit(file) }
+
     bytes = image.bytes(min(left, store.space.disk.block_size), next)
     store.append(file, bytes) catch _ { fail ImageProblem.damaged }
     left -= bytes.size
   }
 
-  // This refuses a file that's listed twice, or in a vacant slot.
   store.close(file) catch _ { fail ImageProblem.damaged }
 }
 
@@ -245,4 +287,31 @@ spec fn Store.is_saving_order(self, order: [Size]) -> Bool {
 
 spec fn Store.has_file_in(self, index: Int) -> Bool {
   @slots.get(index) is some(slot) and slot.state is not :vacant
+}
+
+// Whether every file is closed, and no two shared blocks' tails would all fit in one.
+pub spec fn Store.is_closed_and_tight(self) -> Bool {
+  (every slot in @slots { slot.state is not :open }) and @has_no_blocks_to_merge()
+}
+
+spec fn Store.has_no_blocks_to_merge(self) -> Bool {
+  every a: Block {
+    every b: Block {
+      if a != b and @space.packer.is_shared(a) and @space.packer.is_shared(b) {
+        @tail_bytes_in(a) + @tail_bytes_in(b) > @space.disk.block_size
+      }
+    }
+  }
+}
+
+// The total size of the files' tails in a block.
+spec fn Store.tail_bytes_in(self, block: Block) -> Int {
+  opaque
+
+  @slots.sum(slot => @tail_bytes_of(slot, block))
+}
+
+spec fn Store.tail_bytes_of(self, slot: Slot, block: Block) -> Int {
+  tail = slot.record.tail else return 0
+  if @space.packer.block_of(tail) == block { @space.packer.size_of(tail) } else { 0 }
 }

@@ -3,11 +3,11 @@
 
 pub module
 
-part image, proofs/store
+part image, proofs/store, proofs/loading
 
 import streams
 import ./core/disk { Block }
-import ./core/packer { Packer, PieceId }
+import ./core/packer { Packer, PieceId, nothing }
 import ./core/report
 import ./core/space { Record, Space, other_file_is_spared }
 import ./core/stream { Reader, Writer, checksum_bytes, number_bytes, sealed }
@@ -210,6 +210,7 @@ pub fn Store.close(edit self, file: FileId) fails Problem {
 
   // A tail that this packs gets the best fit, and one that already had it keeps it.
   claim if (old self).tail_of(file) is none or (old self).has_best_fit(file) { @has_best_fit(file) }
+  claim if succeeds { @changes_only(old self, file.slot) }
 
   edit slot = @slots[@find_open(file)]
   @space.settle(edit slot.record)
@@ -240,6 +241,7 @@ pub fn Store.append(edit self, file: FileId, bytes: [u8]) fails Problem {
   }
 
   claim @leaves_others_alone(old self, file)
+  claim if succeeds { @changes_only(old self, file.slot) }
 
   edit slot = @slots[@find_open(file)]
   if not @space.append(edit slot.record, bytes, :own_block) { fail :full }
@@ -515,6 +517,15 @@ spec fn Store.keeps(self, was: Store, file: FileId) -> Bool {
     and identical(@slots[file.slot], slot)
     and @contents(file) == was.contents(file)
     and if slot.record.tail is some(tail) { @space.packer.starts_as_in(was.space.packer, tail) }
+}
+
+// Whether only the file in this slot has changed, along with the space that it holds.
+spec fn Store.changes_only(self, was: Store, index: Size) -> Bool {
+  index < @slots.size
+    and @slots.size == was.slots.size
+    and (every i in 0..@slots.size { i == index or identical(@slots[i], was.slots[i]) })
+    and @slots[index].generation == was.slots[index].generation
+    and @space.spares_others(was.space, @slots[index].record, was.slots[index].record)
 }
 
 spec fn Store.tail_of(self, file: FileId) -> PieceId? {

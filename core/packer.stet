@@ -419,7 +419,7 @@ pub spec fn Packer.has_room(self, size: Int, without: PieceId) -> Bool {
   }
 }
 
-spec fn Packer.is_free(self, block: Block, offset: Int, size: Int, without: PieceId) -> Bool {
+pub spec fn Packer.is_free(self, block: Block, offset: Int, size: Int, without: PieceId) -> Bool {
   offset + size <= @block_size and every id: PieceId {
     if id != without and @is_tail(id) and @block_of(id) == block {
       offset + size <= @offset_of(id) or @offset_of(id) + @size_of(id) <= offset
@@ -438,13 +438,13 @@ pub spec fn Packer.is_best_gap(self, gap: PieceId, size: Int) -> Bool {
   }
 }
 
-// Whether a tail, if it were lifted out, would fit in no smaller gap than the one it left. If it's
-// alone in its block, that means in no other block's gap. This goes by where the tail has ended up,
-// so it doesn't matter which calls put it there.
+// Whether a tail, if it were lifted out, would fit in no smaller gap than the one it left, and was
+// at the start of that one. If it's alone in its block, that means in no other block's gap. This
+// goes by where the tail has ended up, so it doesn't matter which calls put it there.
 pub spec fn Packer.is_best_fit(self, tail: PieceId) -> Bool {
   opaque
 
-  every id: PieceId {
+  @piece(@piece(tail).before).kind is not :gap and every id: PieceId {
     if @fits(id, @size_of(tail)) and not @is_beside(id, tail) { @size_of(id) >= @span_of(tail) }
   }
 }

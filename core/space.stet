@@ -410,6 +410,8 @@ fn Space.left_in_block(self, offset: Size) -> Int { @disk.block_size - offset % 
 
 // The claims above are written in these terms.
 
+pub spec fn Record.is_empty(self) -> Bool { @size == 0 and @blocks.size == 0 and @tail is none }
+
 pub spec fn Space.is_valid(self) -> Bool {
   @packer.is_valid() and @packer.block_size == @disk.block_size and every block: Block {
     if @packer.is_shared(block) { @disk.is_used(block) }

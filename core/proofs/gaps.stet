@@ -70,7 +70,7 @@ proof fn span_is_room(packer: Packer, size: Int, tail: PieceId) {
   free_bytes_are_room(packer, packer.block_of(tail), u16(packer.span_start(tail)), size, tail)
 }
 
-proof fn free_bytes_are_room(
+pub proof fn free_bytes_are_room(
   packer: Packer,
   block: Block,
   offset: u16,
@@ -120,6 +120,29 @@ pub proof fn room_goes_by_tails(packer: Packer, was: Packer, gone: PieceId, size
   require packer.block_size == was.block_size, packer.has_same_tails(was, except: gone)
   require not packer.is_tail(gone), not packer.is_tail(nothing)
   claim packer.has_room(size, nothing) == was.has_room(size, gone)
+}
+
+// Whether a tail is at the start of its block, or straight after another tail.
+pub spec fn Packer.leaves_no_gap_before(self, tail: PieceId) -> Bool {
+  @offset_of(tail) == 0 or any id: PieceId {
+    @are_neighbors(tail, id) and @offset_of(id) + @size_of(id) == @offset_of(tail)
+  }
+}
+
+// What best fit means in terms of the tails alone.
+pub proof fn best_fit_goes_by_tails(packer: Packer, was: Packer, tail: PieceId) {
+  spec size = packer.size_of(tail)
+
+  require packer.is_valid(), was.is_valid(), packer.block_size == was.block_size
+  require packer.has_added(was, tail, size), packer.is_best_fit(tail)
+
+  claim packer.has_neighbor(tail) == was.has_room(size, nothing)
+  claim packer.leaves_no_gap_before(tail)
+
+  room_goes_by_tails(was, packer, tail, size)
+  room_is_in_a_gap(packer, size, tail)
+  alone_if_it_spans_the_block(packer, tail)
+  span_meets_tails(packer, tail)
 }
 
 spec fn Packer.is_gap_of(self, id: PieceId, size: Int) -> Bool {

@@ -1,0 +1,85 @@
+// Why loading packs a store tightly. None of this is compiled.
+
+part of tails
+
+spec fn Store.open_files_are_empty(self) -> Bool {
+  every slot in @slots {
+    if slot.state is :open { slot.record.is_empty() }
+  }
+}
+
+// Whether the only change is that an empty, open file has been given its bytes, and closed.
+spec fn Store.has_filled(self, was: Store, index: Size) -> Bool {
+  @changes_only(was, index)
+    and was.slots[index].state is :open
+    and was.slots[index].record.is_empty()
+    and @slots[index].state is :closed
+    and if @slots[index].record.tail is some(tail) { @space.packer.is_best_fit(tail) }
+}
+
+// Whether each shared block's free bytes are all at its end, and no two blocks could be merged.
+spec fn Store.is_tight(self) -> Bool {
+  @has_no_blocks_to_merge() and every id: PieceId {
+    if @space.packer.is_tail(id) {
+      @space.packer.offset_of(id) + @space.packer.size_of(id)
+        <= @tail_bytes_in(@space.packer.block_of(id))
+    }
+  }
+}
+
+// A tail only starts a block if it wouldn't fit in any other, and blocks never get emptier.
+proof fn filling_keeps_it_tight(store: Store, was: Store, index: Size) {
+  require store.has_filled(was, index), was.is_tight()
+  claim store.is_tight()
+
+  prove every block: Block {
+    was.tail_bytes_in(block) >= 0
+      and store.tail_bytes_in(block)
+        == was.tail_bytes_in(block) + store.tail_bytes_of(store.slots[index], block)
+  } by {
+    filling_adds_its_tail(store, was, index, block)
+  }
+
+  if store.slots[index].record.tail is some(tail) {
+    size = store.space.packer.size_of(tail)
+    packer.best_fit_goes_by_tails(store.space.packer, was.space.packer, tail)
+    prove every block: Block {
+      if was.space.packer.is_shared(block) and not was.space.packer.has_room(size, nothing) {
+        was.tail_bytes_in(block) + size > was.space.disk.block_size
+      }
+    } by {
+      end_of_block_is_room(was, block, size)
+    }
+  }
+}
+
+proof fn filling_adds_its_tail(store: Store, was: Store, index: Size, block: Block) {
+  require store.has_filled(was, index)
+  claim was.tail_bytes_in(block) >= 0
+  claim store.tail_bytes_in(block)
+    == was.tail_bytes_in(block) + store.tail_bytes_of(store.slots[index], block)
+
+  sum_same(
+    was.slots,
+    slot => was.tail_bytes_of(slot, block),
+    slot => store.tail_bytes_of(slot, block),
+  )
+  prove identical(store.slots, was.slots.with_item_at(index, store.slots[index]))
+}
+
+proof fn end_of_block_is_room(store: Store, block: Block, size: Int) {
+  require store.is_tight(), store.space.packer.is_shared(block), size > 0
+  claim if store.tail_bytes_in(block) + size <= store.space.disk.block_size {
+    store.space.packer.has_room(size, nothing)
+  }
+
+  if store.tail_bytes_in(block) + size <= store.space.disk.block_size {
+    packer.free_bytes_are_room(
+      store.space.packer,
+      block,
+      u16(store.tail_bytes_in(block)),
+      size,
+      nothing,
+    )
+  }
+}
