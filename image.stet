@@ -9,10 +9,15 @@ const version = 1
 pub fn Store.save(self) -> List<u8> {
   claim never panics
   claim terminates
-  claim result == @image_bytes(@saving_order())
+  claim any original: Original {
+    identical(original.store, self)
+      and original.is_valid()
+      and result == @image_bytes(original.order)
+  }
 
   var image = Writer.new(is_whole: true)
   @write_image(edit image, _ => {})
+  prove Original { store: self, order: @saving_order() }.is_valid()
   image.finish()
 }
 
@@ -82,6 +87,9 @@ fn Store.saving_order(self) -> List<Size> {
 
 // Says where a slot's tail is among the blocks, or returns -1 if it has none.
 fn Store.tail_address(self, index: Size) -> Int {
+  require index < @slots.size
+  claim never panics
+
   tail = @slots[index].record.tail else return -1
   place = @space.packer.place_of(tail)
   Int(place.block) * (1 << 16) + place.offset
@@ -114,9 +122,13 @@ fn Store.write_file<E>(self, index: Size, edit image: Writer, write: fn([u8]) fa
 pub fn Store.load(image: [u8]) -> Store fails ImageProblem {
   claim never panics except [Packer.new_piece]
   claim if succeeds { result.is_closed_and_tight() }
+  claim every original: Original {
+    if original.is_valid() and image == original.store.image_bytes(original.order) {
+      succeeds and result.is_copy_of(original.store)
+    }
+  }
 
-  var at: Size = 0
-  Store.load_from(() => streams.next_from(image, edit at))
+  read_image(Reader.new(whole: image), () => none)
 }
 
 // Loads an image from the pieces that `next` returns, until it returns none. They may have any
@@ -124,46 +136,134 @@ pub fn Store.load(image: [u8]) -> Store fails ImageProblem {
 pub fn Store.load_from<E>(next: fn() -> List<u8>? fails E) -> Store fails E | ImageProblem {
   claim if succeeds { result.is_closed_and_tight() }
 
-  var image = Reader.new()
-  check_start(edit image, next)
+  read_image(Reader.new(whole: none), next)
+}
 
-  block_size = BlockSize.of(image.number(next)) else fail ImageProblem.damaged
-  record_capacity = image.number(next)
-  max_blocks = BlockCount.of(image.number(next)) else fail ImageProblem.damaged
-  slot_count = image.number(next)
-  image.check_checksum(next)
-  if record_capacity >= block_size { fail ImageProblem.damaged }
+fn read_image<E>(take image: Reader, next: fn() -> List<u8>? fails E) -> Store
+    fails E | ImageProblem {
+  proved require image.fields == []
+  claim if succeeds { result.is_closed_and_tight() }
+  claim every original: Original {
+    if original.is_valid()
+        and (old image).is_whole()
+        and (old image).unread() == original.store.image_bytes(original.order) {
+      succeeds and result.is_copy_of(original.store)
+    }
+  }
+
+  read_start(edit image, next)
+  header = read_header(edit image, next)
 
   // A record's room may be large, so none is made until they've all been seen to be there.
-  var saved = List<SavedSlot>()
-  for _ in 0..slot_count { saved.push(read_slot(edit image, next)) }
-  image.check_checksum(next)
-
-  var store = Store.with_slots(Layout { block_size, record_capacity, max_blocks }, saved)
+  var store = Store.with_slots(header.layout, read_slots(header.slot_count, edit image, next))
   read_files(edit store, edit image, next)
-  image.check_checksum(next)
   if image.has(1, next) { fail ImageProblem.damaged }
   store
 }
 
-fn check_start<E>(edit image: Reader, next: fn() -> List<u8>? fails E) fails E | ImageProblem {
-  if not image.has(1, next) { fail ImageProblem.not_an_image }
-  for byte in signature.bytes {
-    if image.bytes(1, next)[0] != byte { fail ImageProblem.not_an_image }
+fn read_start<E>(edit image: Reader, next: fn() -> List<u8>? fails E) fails E | ImageProblem {
+  claim if (old image).is_at_part(start_bytes()) {
+    succeeds and image.has_read_part(old image, start_bytes())
   }
 
-  is_known = image.bytes(8, next).le64(0) == version
+  if not image.has(1, next) { fail ImageProblem.not_an_image }
+  for at, byte in signature.bytes {
+    invariant if (old image).is_at_part(start_bytes()) {
+      image.has_read(old image, signature.bytes[..at])
+    }
+
+    if image.byte(next) != byte { fail ImageProblem.not_an_image }
+  }
+
+  image.advance(8, next)
+  is_known = image.last(8).load_le64(0) == version
   image.check_checksum(next)
   if not is_known { fail ImageProblem.unknown_version }
+}
+
+type Header { layout: Layout, slot_count: Size }
+
+const header_size = 32
+
+fn read_header<E>(edit image: Reader, next: fn() -> List<u8>? fails E) -> Header
+    fails E | ImageProblem {
+  claim every saved: Store {
+    if (old image).is_at_part(saved.header_bytes()) {
+      succeeds and image.has_read_part(old image, saved.header_bytes()) and result.describes(saved)
+    }
+  }
+
+  image.advance(header_size, next)
+  header = Header.parse(image.last(header_size)) else fail ImageProblem.damaged
+  image.check_checksum(next)
+  header
+}
+
+fn Header.parse(bytes: [u8]) -> Header? {
+  require bytes.size == header_size
+  claim every saved: Store {
+    if bytes == saved.header_bytes() { result is some(header) and header.describes(saved) }
+  }
+
+  block_size = try BlockSize.of(bytes.load_le64(0))
+  record_capacity = try Size.of(bytes.load_le64(8))
+  max_blocks = try BlockCount.of(bytes.load_le64(16))
+  slot_count = try Size.of(bytes.load_le64(24))
+  if record_capacity >= block_size { return none }
+  Header { layout: Layout { block_size, record_capacity, max_blocks }, slot_count }
 }
 
 type SavedSlot { generation: Size, has_file: Bool }
   where not has_file or generation < last_generation
 
+fn read_slots<E>(
+  count: Size,
+  edit image: Reader,
+  next: fn() -> List<u8>? fails E,
+) -> List<SavedSlot> fails E | ImageProblem {
+  claim every saved: Store {
+    if count == saved.slots.size and (old image).is_at_part(saved.slots.flat_map(slot_bytes)) {
+      succeeds
+        and image.has_read_part(old image, saved.slots.flat_map(slot_bytes))
+        and describe(result, saved.slots)
+    }
+  }
+
+  var slots = List<SavedSlot>()
+  for done in 0..count {
+    // This is the claim, for the slots so far.
+    invariant every saved: Store {
+      if count == saved.slots.size and (old image).is_at_part(saved.slots.flat_map(slot_bytes)) {
+        image.has_read(old image, saved.slots[..done].flat_map(slot_bytes))
+          and describe(slots, saved.slots[..done])
+      }
+    }
+
+    proof next_slot_is_there(image, old image, done)
+    slots.push(read_slot(edit image, next))
+  }
+
+  prove every saved: Store {
+    if count == saved.slots.size and (old image).is_at_part(saved.slots.flat_map(slot_bytes)) {
+      image.has_read(old image, saved.slots.flat_map(slot_bytes)) and image.is_at_part([])
+    }
+  }
+
+  image.check_checksum(next)
+  slots
+}
+
 fn read_slot<E>(edit image: Reader, next: fn() -> List<u8>? fails E) -> SavedSlot
     fails E | ImageProblem {
+  claim every slot: Slot {
+    if (old image).is_at(slot_bytes(slot))
+        and (slot.state is :vacant or slot.generation < last_generation) {
+      succeeds and image.has_read(old image, slot_bytes(slot)) and result.describes(slot)
+    }
+  }
+
   generation = image.number(next)
-  match image.bytes(1, next)[0] {
+  match image.byte(next) {
     0 => SavedSlot { generation, has_file: false }
     1 if generation < last_generation => SavedSlot { generation, has_file: true }
     else => fail ImageProblem.damaged
@@ -172,8 +272,7 @@ fn read_slot<E>(edit image: Reader, next: fn() -> List<u8>? fails E) -> SavedSlo
 
 // Makes a store with these slots. Their files are empty, and stay open until they've been loaded.
 fn Store.with_slots(layout: Layout, saved: [SavedSlot]) -> Store {
-  claim every slot in result.slots { slot.state is not :closed and slot.record.is_empty() }
-  claim every id: PieceId { not result.space.packer.is_tail(id) }
+  claim result.is_blank() and result.has_layout(layout) and describe(saved, result.slots)
 
   var space = Space.new(layout.block_size, layout.record_capacity, layout.max_blocks)
   var slots = List<Slot>(), vacant = List<Size>()
@@ -186,45 +285,115 @@ fn Store.with_slots(layout: Layout, saved: [SavedSlot]) -> Store {
   Store { space, slots, vacant }
 }
 
-// Fills and closes each of the store's files.
+// Fills and closes each of the store's files. proofs/loading.stet shows why that packs them
+// tightly, and proofs/round_trip.stet why a saved store's files all fit.
 fn read_files<E>(edit store: Store, edit image: Reader, next: fn() -> List<u8>? fails E)
     fails E | ImageProblem {
-  proved require every slot in store.slots { slot.record.is_empty() }
-  proved require every id: PieceId { not store.space.packer.is_tail(id) }
+  proved require store.is_blank()
   claim if succeeds { store.is_closed_and_tight() }
+  claim every original: Original {
+    if original.comes_next(old store, old image) {
+      succeeds
+        and store.is_copy_of(original.store)
+        and image.has_read_part(old image, original.store.files_bytes(original.order))
+    }
+  }
 
   file_count = store.slots.count(slot => slot.state is :open)
+  prove every original: Original {
+    if original.comes_next(store, image) {
+      store.has_loaded(original, 0) and file_count == original.order.size
+    }
+  } by {
+    nothing_is_loaded_at_first(store, original)
+  }
+
   for done in 0..file_count {
     invariant store.slots.count(slot => slot.state is :open) == file_count - done
     invariant store.open_files_are_empty() and store.is_tight()
+    invariant every original: Original {
+      if original.comes_next(old store, old image) {
+        store.has_loaded(original, done)
+          and image.has_read(old image, original.store.files_bytes(original.order[..done]))
+      }
+    }
 
-    spec before = store
-    index = image.number(next)
-    size = image.number(next)
-    slot = store.slots.get(index) else fail ImageProblem.damaged
-    read_file(
-      edit store,
-      FileId { slot: index, generation: slot.generation },
-      size,
-      edit image,
-      next,
-    )
-    proof filling_keeps_it_tight(store, before, index)
-    prove identical(store.slots, before.slots.with_item_at(index, store.slots[index]))
+    prove every original: Original {
+      if original.comes_next(old store, old image) { original.file_comes_next(done, store, image) }
+    } by {
+      next_file_can_be_loaded(store, original, done)
+      next_file_is_there(image, old image, original, done)
+    }
+
+    read_file(edit store, edit image, next)
+  }
+
+  prove every original: Original {
+    if original.comes_next(old store, old image) { store.is_copy_of(original.store) }
+  } by {
+    all_files_make_a_copy(store, original)
+  }
+
+  image.check_checksum(next)
+}
+
+fn read_file<E>(edit store: Store, edit image: Reader, next: fn() -> List<u8>? fails E)
+    fails E | ImageProblem {
+  proved require store.open_files_are_empty() and store.is_tight()
+  claim if succeeds { store.open_files_are_empty() and store.is_tight() }
+  claim if succeeds {
+    store.slots.count(slot => slot.state is :open)
+      == (old store.slots).count(slot => slot.state is :open) - 1
+  }
+
+  claim every original: Original {
+    every at: Size {
+      if original.file_comes_next(at, old store, old image) {
+        succeeds
+          and store.has_loaded(original, at + 1)
+          and image.has_read(old image, original.store.file_bytes(original.order[at]))
+      }
+    }
+  }
+
+  index = image.number(next)
+  size = image.number(next)
+  slot = store.slots.get(index) else fail ImageProblem.damaged
+  file = FileId { slot: index, generation: slot.generation }
+  read_contents(edit store, file, size, edit image, next)
+
+  proof filling_keeps_it_tight(store, old store, index)
+  prove identical(store.slots, (old store.slots).with_item_at(index, store.slots[index]))
+  prove every original: Original {
+    every at: Size {
+      if original.file_comes_next(at, old store, old image) { store.has_loaded(original, at + 1) }
+    }
+  } by {
+    one_more_file_is_loaded(store, old store, original, at)
   }
 }
 
 // This makes the calls that a user would, so no image can break a rule that those keep. They refuse
 // a file that's listed twice, is in a vacant slot, or doesn't fit.
-fn read_file<E>(
+fn read_contents<E>(
   edit store: Store,
   file: FileId,
   size: Size,
   edit image: Reader,
   next: fn() -> List<u8>? fails E,
 ) fails E | ImageProblem {
+  spec is_sound = (old store).is_in(file, :open)
+    and (old store).space.has_room_for(size, 0, none)
+    and (old image).is_whole()
+    and size <= (old image).unread().size
+
   proved require store.open_files_are_empty() and file.slot < store.slots.size
   claim if succeeds { store.has_filled(old store, file.slot) }
+  claim if is_sound {
+    succeeds
+      and store.contents(file).size == size
+      and image.has_read(old image, store.contents(file))
+  }
 
   // The size may be false, so the file only grows as its bytes arrive.
   var left = size
@@ -232,10 +401,20 @@ fn read_file<E>(
     invariant store.changes_only(old store, file.slot)
     invariant store.is_in(file, :open) == (old store).is_in(file, :open)
     invariant if store.is_in(file, :open) { store.has_best_fit(file) }
+    invariant if is_sound {
+      store.contents(file).size == size - left and image.has_read(old image, store.contents(file))
+    }
 
-    bytes = image.bytes(min(left, store.space.disk.block_size), next)
-    store.append(file, bytes) catch _ { fail ImageProblem.damaged }
-    left -= bytes.size
+    invariant 0 <= left <= size and (left == 0 or (size - left) % store.space.disk.block_size == 0)
+
+    count = min(left, store.space.disk.block_size)
+    prove if is_sound { store.can_grow(file, count) } by {
+      next_block_fits(store, old store, file, size, left)
+    }
+
+    image.advance(count, next)
+    store.append(file, image.last(count)) catch _ { fail ImageProblem.damaged }
+    left -= count
   }
 
   store.close(file) catch _ { fail ImageProblem.damaged }
@@ -258,6 +437,10 @@ spec fn Store.image_bytes(self, order: [Size]) -> [u8] {
 spec fn start_bytes() -> [u8] { signature.bytes + number_bytes(version) }
 
 spec fn Store.header_bytes(self) -> [u8] {
+  opaque
+
+  claim result.size == header_size
+
   number_bytes(@space.disk.block_size)
     + number_bytes(@space.record_capacity)
     + number_bytes(@space.disk.max_blocks)
@@ -314,4 +497,16 @@ spec fn Store.tail_bytes_in(self, block: Block) -> Int {
 spec fn Store.tail_bytes_of(self, slot: Slot, block: Block) -> Int {
   tail = slot.record.tail else return 0
   if @space.packer.block_of(tail) == block { @space.packer.size_of(tail) } else { 0 }
+}
+
+// Whether this has the saved store's layout and files, in no more blocks, and the same ids have
+// expired in both.
+pub spec fn Store.is_copy_of(self, saved: Store) -> Bool {
+  @space.has_same_layout(saved.space)
+    and @space.disk.used_blocks() <= saved.space.disk.used_blocks()
+    and every file: FileId {
+      @has(file) == saved.has(file)
+        and @contents(file) == saved.contents(file)
+        and @has_expired(file) == saved.has_expired(file)
+    }
 }

@@ -1,6 +1,7 @@
 // The harms that must never happen, in terms of the calls that a user makes. This file is only here
 // for its proofs, and the package's users can't import it.
-import ./tails { FileId, Layout, Problem, Store }
+import ./core/packer
+import ./tails { FileId, ImageProblem, Layout, Problem, Store }
 
 pub type Call =
   | create
@@ -58,6 +59,34 @@ pub fn add_to_new_store(layout: Layout, contents: [u8]) fails Problem {
 
   var store = Store.new(layout)
   _ = store.add(contents)
+}
+
+// What I saved is what I load, and it always loads, in no more blocks.
+pub fn save_then_load(store: Store) -> Store fails ImageProblem {
+  claim succeeds and result.is_copy_of(store)
+
+  Store.load(store.save())
+}
+
+// No bytes make loading panic, however they're split. Whatever it returns keeps Store's claims.
+pub fn load_any_pieces(pieces: [List<u8>]) -> Store fails ImageProblem {
+  claim never panics except [packer.Packer.new_piece]
+  claim if succeeds { result.is_closed_and_tight() }
+
+  var rest = pieces
+  Store.load_from(() => {
+    piece = try rest.first()
+    rest = rest[1..]
+    piece
+  })
+}
+
+// Nor does saving in pieces panic, and it has no way of its own to fail.
+pub fn save_in_pieces(store: Store) {
+  claim never panics
+  claim terminates
+
+  store.save_with(_ => {})
 }
 
 fn Call.file(self) -> FileId? {

@@ -3,9 +3,8 @@
 
 pub module
 
-part image, proofs/store, proofs/loading
+part image, proofs/store, proofs/loading, proofs/round_trip
 
-import streams
 import ./core/disk { Block }
 import ./core/packer { Packer, PieceId, nothing }
 import ./core/report

@@ -1,6 +1,7 @@
 // Writes and reads an image's fields in pieces, and keeps its checksum. FORMAT.md describes them.
 
 import crc
+import streams
 
 // Fields are gathered into pieces of about this size, since each may cost the caller a system call.
 const piece_size = 1 << 16
@@ -71,35 +72,90 @@ ImageProblem is Shown {
   }
 }
 
-// Each method calls `next` for as many pieces as it needs. The bytes from `at` on are still unread.
-pub type Reader { buffer: List<u8> = [], at: Size = 0, checksum: u64 = 0 } where at <= buffer.size
+// Each method calls `next` for as many pieces as it needs, unless the whole image was given at
+// first.
+pub type Reader {
+  whole: [u8]?,
+  whole_at: Size = 0,
 
-pub fn Reader.new() -> Reader { Reader {} }
+  // The bytes from `at` on are still unread.
+  buffer: List<u8> = [],
+  at: Size = 0,
+  checksum: u64 = 0,
+
+  // All that has been read, without its checksums.
+  pub readonly fields: ProofOnly<List<u8>> = proof_only([]),
+} where at <= buffer.size
+  claim @checksum == crc.crc64_of(0, @fields)
+  claim if @whole is some(image) { @whole_at <= image.size }
+  claim every method { @is_whole() == (old self).is_whole() }
+
+pub fn Reader.new(whole: [u8]?) -> Reader {
+  claim result.fields == []
+    and if whole is some(image) { result.is_whole() and result.unread() == image }
+
+  Reader { whole }
+}
 
 // Says whether there are `count` more bytes before the input ends.
 pub fn Reader.has<E>(edit self, count: Size, next: fn() -> List<u8>? fails E) -> Bool fails E {
+  claim @fields == old @fields and if succeeds and result { count <= @buffer.size - @at }
+  claim if @is_whole() {
+    succeeds and @unread() == (old self).unread() and result == (count <= @unread().size)
+  }
+
   while @buffer.size - @at < count {
-    piece = next() else return false
+    invariant if @is_whole() { @unread() == (old self).unread() }
+
+    piece = if @whole is some(image) { streams.next_from(image, edit @whole_at) } else { next() }
+    bytes = piece else return false
     @buffer.remove_range(0, replace(edit @at, 0))
-    @buffer.extend(piece)
+    @buffer.extend(bytes)
   }
 
   true
 }
 
-pub fn Reader.bytes<E>(edit self, count: Size, next: fn() -> List<u8>? fails E) -> edit [u8]
+// Moves past `count` bytes, which `last` then lends.
+pub fn Reader.advance<E>(edit self, count: Size, next: fn() -> List<u8>? fails E)
     fails E | ImageProblem {
+  claim if succeeds { count <= @at }
+  claim if @is_whole() and count <= (old self).unread().size {
+    succeeds and @has_read(old self, @last(count))
+  }
+
   if not @has(count, next) { fail ImageProblem.damaged }
+  proof checksum_continues(@fields, @buffer[@at..@at + count])
   @checksum = crc.crc64(@checksum, @buffer[@at..@at + count])
+  @fields = proof_only(@fields + @buffer[@at..@at + count])
   @at += count
-  @buffer[@at - count..@at]
+}
+
+pub fn Reader.last(self, count: Size) -> [u8] { @buffer[@at - count..@at] }
+
+pub fn Reader.byte<E>(edit self, next: fn() -> List<u8>? fails E) -> u8 fails E | ImageProblem {
+  claim every byte: u8 {
+    if (old self).is_at([byte]) { succeeds and result == byte and @has_read(old self, [byte]) }
+  }
+
+  @advance(1, next)
+  @last(1)[0]
 }
 
 pub fn Reader.number<E>(edit self, next: fn() -> List<u8>? fails E) -> Size fails E | ImageProblem {
-  Size.of(@bytes(8, next).load_le64(0)) else fail ImageProblem.damaged
+  claim every number: Size {
+    if (old self).is_at(number_bytes(number)) {
+      succeeds and result == number and @has_read(old self, number_bytes(number))
+    }
+  }
+
+  @advance(8, next)
+  Size.of(@last(8).load_le64(0)) else fail ImageProblem.damaged
 }
 
 pub fn Reader.check_checksum<E>(edit self, next: fn() -> List<u8>? fails E) fails E | ImageProblem {
+  claim if (old self).is_at_part([]) { succeeds and @has_read_part(old self, []) }
+
   if not @has(8, next) or @buffer.load_le64(@at) != @checksum { fail ImageProblem.damaged }
   @at += 8
 }
@@ -129,6 +185,33 @@ pub spec fn sealed(earlier: [u8], fields: [u8]) -> [u8] {
 
 pub spec fn Writer.has_put_part(self, was: Writer, fields: [u8]) -> Bool {
   @written == was.written + sealed(was.fields, fields) and @fields == was.fields + fields
+}
+
+pub spec fn Reader.is_whole(self) -> Bool { @whole is not none }
+
+// The rest of a whole image.
+pub spec fn Reader.unread(self) -> [u8] {
+  opaque
+
+  image = @whole else return []
+  @buffer[@at..] + image[@whole_at..]
+}
+
+pub spec fn Reader.is_at(self, bytes: [u8]) -> Bool {
+  @is_whole() and bytes.is_prefix_of(@unread())
+}
+
+pub spec fn Reader.has_read(self, was: Reader, bytes: [u8]) -> Bool {
+  @is_whole() and was.unread() == bytes + @unread() and @fields == was.fields + bytes
+}
+
+// Whether these fields come next, and then the right checksum.
+pub spec fn Reader.is_at_part(self, fields: [u8]) -> Bool { @is_at(sealed(@fields, fields)) }
+
+pub spec fn Reader.has_read_part(self, was: Reader, fields: [u8]) -> Bool {
+  @is_whole()
+    and was.unread() == sealed(was.fields, fields) + @unread()
+    and @fields == was.fields + fields
 }
 
 proof fn checksum_continues(first: [u8], second: [u8]) {

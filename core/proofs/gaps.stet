@@ -145,6 +145,54 @@ pub proof fn best_fit_goes_by_tails(packer: Packer, was: Packer, tail: PieceId) 
   span_meets_tails(packer, tail)
 }
 
+// Adding a tail, if any, only shares one more block if it has no neighbor.
+pub proof fn shared_blocks_go_by_tails(packer: Packer, was: Packer, tail: PieceId) {
+  spec is_alone = packer.is_tail(tail) and not packer.has_neighbor(tail)
+  spec expected = if is_alone { was.shared.with_key(packer.block_of(tail)) } else { was.shared }
+
+  require packer.is_valid(), was.is_valid()
+  require packer.has_same_tails(was, except: tail), not was.is_tail(tail)
+
+  claim packer.shared_blocks == was.shared_blocks + Int(is_alone)
+
+  prove if is_alone { not was.is_shared(packer.block_of(tail)) }
+  prove every block: Block { packer.is_shared(block) == expected.has(block) }
+  pigeonhole(packer.shared.keys(), block => block, expected.keys())
+  pigeonhole(expected.keys(), block => block, packer.shared.keys())
+}
+
+// A tail that's put at the start of a gap takes no more than its size out of any run of free bytes.
+pub proof fn room_is_left(packer: Packer, was: Packer, tail: PieceId, room: Int) {
+  spec size = packer.size_of(tail)
+
+  require packer.is_valid(), was.is_valid(), packer.block_size == was.block_size
+  require packer.has_added(was, tail, size), packer.leaves_no_gap_before(tail), room > 0
+  require was.has_room(size + room, nothing)
+    or (not packer.has_neighbor(tail) and size + room <= packer.block_size)
+
+  claim packer.has_room(room, nothing)
+
+  if was.has_room(size + room, nothing) {
+    room_is_in_a_gap(was, size + room, nothing)
+    prove every gap: PieceId {
+      if was.fits(gap, size + room) { packer.has_room(room, nothing) }
+    } by {
+      prove was.is_free(was.block_of(gap), was.offset_of(gap), size + room, nothing)
+      free_bytes_are_room(packer, was.block_of(gap), u16(was.offset_of(gap) + size), room, nothing)
+    }
+  } else {
+    free_bytes_are_room(packer, packer.block_of(tail), u16(size), room, nothing)
+  }
+}
+
+pub proof fn less_room_is_room(packer: Packer, size: Int, room: Int) {
+  require packer.is_valid(), 0 < size <= room
+  claim if packer.has_room(room, nothing) { packer.has_room(size, nothing) }
+
+  room_is_in_a_gap(packer, room, nothing)
+  room_is_in_a_gap(packer, size, nothing)
+}
+
 spec fn Packer.is_gap_of(self, id: PieceId, size: Int) -> Bool {
   @piece(id).kind is :gap and @size_of(id) == size
 }

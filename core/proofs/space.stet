@@ -46,3 +46,19 @@ pub proof fn other_file_is_spared(
   claim space.holds(other) and space.are_apart(other, record) and space.are_apart(record, other)
   claim space.contents(other) == was.contents(other)
 }
+
+// Blocks that a file has already taken still count as room for it.
+pub proof fn own_blocks_are_still_room(space: Space, was: Space, record: Record, earlier: Record) {
+  require space.is_valid(), was.is_valid(), space.spares_others(was, record, earlier)
+  require earlier.is_empty(), record.tail is none
+  claim space.disk.used_blocks() == was.disk.used_blocks() + record.blocks.size
+  claim every size: Int {
+    space.packer.has_room(size, nothing) == was.packer.has_room(size, nothing)
+  } by {
+    room_goes_by_tails(space.packer, was.packer, nothing, size)
+  }
+
+  prove space.packer.has_same_tails(was.packer, except: nothing)
+
+  packer.shared_blocks_go_by_tails(space.packer, was.packer, nothing)
+}

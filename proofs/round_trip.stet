@@ -1,0 +1,382 @@
+// Why a saved store loads, with the same files, in no more blocks. None of this is compiled.
+
+part of tails
+
+// A store that was saved, and the slots of its files in the image's order. `at` is a position in
+// that.
+spec data Original { store: Store, order: List<Size> }
+
+spec fn Original.is_valid(self) -> Bool {
+  opaque
+
+  @store.is_saving_order(@order)
+}
+
+spec fn Original.record(self, at: Int) -> Record {
+  require @lists_each_file(), 0 <= at < @order.size
+
+  @store.slots[@order[at]].record
+}
+
+spec fn Original.lists_each_file(self) -> Bool {
+  (every at in 0..@order.size { @store.has_file_in(@order[at]) })
+    and (every index: Size {
+      if @store.has_file_in(index) { @order.has(index) }
+    })
+    and @order.all_distinct(index => index)
+    and @order.size == @store.slots.count(slot => slot.state is not :vacant)
+}
+
+spec fn Original.tail(self, at: Int) -> PieceId {
+  index = @order.get(at) else return nothing
+  slot = @store.slots.get(index) else return nothing
+  slot.record.tail else nothing
+}
+
+// Whether this file's tail was in the same block as the one before's.
+spec fn Original.continues_block(self, at: Int) -> Bool {
+  @tail(at) != nothing
+    and @tail(at - 1) != nothing
+    and @store.space.packer.block_of(@tail(at)) == @store.space.packer.block_of(@tail(at - 1))
+}
+
+spec fn Original.starts_block(self, at: Int) -> Bool {
+  @tail(at) != nothing and not @continues_block(at)
+}
+
+// How many bytes of its block there were from the start of this file's tail on.
+spec fn Original.rest_of_block(self, at: Int) -> Int {
+  @store.space.disk.block_size - @store.space.packer.offset_of(@tail(at))
+}
+
+spec fn Store.own_blocks_of(self, index: Int) -> Int {
+  if @slots.get(index) is some(slot) { slot.record.blocks.size } else { 0 }
+}
+
+// How many blocks the first `count` files had a part of.
+spec fn Original.blocks_held(self, count: Int) -> Int {
+  opaque
+
+  @order.first_items(max(count, 0)).sum(index => @store.own_blocks_of(index))
+    + range_list(0, count).count(at => @starts_block(at))
+}
+
+// Whether the first `count` files take no more blocks than they did. If the next one's tail shared
+// a block with theirs, either there's a block to spare, or the rest of that block's tails fit in a
+// gap.
+spec fn Store.is_within_blocks(self, original: Original, count: Int) -> Bool {
+  spare = original.blocks_held(count) - @space.disk.used_blocks()
+  spare >= 0
+    and if spare == 0 and original.continues_block(count) {
+      @space.packer.has_room(original.rest_of_block(count), nothing)
+    }
+}
+
+proof fn order_lists_each_file(original: Original) {
+  require original.is_valid()
+  claim original.lists_each_file()
+}
+
+proof fn tails_are_in_order(original: Original, first: Int, second: Int) {
+  spec map = original.store.space.packer
+  spec a = original.tail(first)
+  spec b = original.tail(second)
+
+  require original.is_valid(), 0 <= first < second < original.order.size, a != nothing
+
+  claim b != nothing and map.is_tail(a) and map.is_tail(b) and map.block_of(a) <= map.block_of(b)
+  claim if map.block_of(a) == map.block_of(b) {
+    map.offset_of(a) + map.size_of(a) <= map.offset_of(b)
+  }
+
+  order_lists_each_file(original)
+  prove original.order[first] != original.order[second]
+  prove original.store.tail_address(original.order[first])
+    <= original.store.tail_address(original.order[second])
+}
+
+proof fn one_more_file_holds_its_blocks(original: Original, at: Int) {
+  require 0 <= at < original.order.size
+  claim original.blocks_held(at + 1)
+    == original.blocks_held(at)
+      + original.store.own_blocks_of(original.order[at])
+      + Int(original.starts_block(at))
+}
+
+proof fn blocks_held_are_in_use(original: Original, count: Int) {
+  spec store = original.store
+  spec size = original.order.size
+
+  require original.is_valid(), 0 <= count <= size
+  decreases size - count
+
+  claim original.blocks_held(count) <= store.space.disk.used_blocks()
+
+  order_lists_each_file(original)
+  if count < size {
+    one_more_file_holds_its_blocks(original, count)
+    blocks_held_are_in_use(original, count + 1)
+  } else {
+    own_blocks_add_up(original)
+    each_block_is_started_once(original)
+  }
+}
+
+proof fn own_blocks_add_up(original: Original) {
+  spec store = original.store
+  spec indexes = range_list(0, store.slots.size)
+
+  require original.is_valid()
+
+  claim original.order.sum(index => store.own_blocks_of(index)) == store.space.own_blocks()
+
+  permutation_sum(
+    original.order,
+    indexes.filter(index => store.has_file_in(index)),
+    index => store.own_blocks_of(index),
+  )
+  prove original.order.sum(index => store.own_blocks_of(index))
+    == indexes.filter(index => store.has_file_in(index)).sum(index => store.own_blocks_of(index))
+  prove indexes.filter(index => store.has_file_in(index)).sum(index => store.own_blocks_of(index))
+    == indexes.sum(index => store.own_blocks_of(index))
+  prove indexes.sum(index => store.own_blocks_of(index))
+    == store.slots.sum(slot => slot.record.blocks.size)
+}
+
+proof fn each_block_is_started_once(original: Original) {
+  spec map = original.store.space.packer
+  spec starts = range_list(0, original.order.size).filter(at => original.starts_block(at))
+
+  require original.is_valid()
+
+  claim starts.size <= map.shared_blocks
+
+  order_lists_each_file(original)
+  prove every second in 0..original.order.size {
+    every first in 0..second {
+      if original.starts_block(first) and original.starts_block(second) {
+        map.block_of(original.tail(first)) != map.block_of(original.tail(second))
+      }
+    }
+  } by {
+    if original.starts_block(first) {
+      if first < second - 1 { tails_are_in_order(original, first, second - 1) }
+      tails_are_in_order(original, second - 1, second)
+    }
+  }
+
+  pigeonhole(starts, at => map.block_of(original.tail(at)), map.shared.keys())
+}
+
+proof fn next_file_fits(store: Store, original: Original, at: Int) {
+  require original.is_valid(), original.lists_each_file(), 0 <= at < original.order.size
+  require store.space.has_same_layout(original.store.space), store.is_within_blocks(original, at)
+  claim store.space.has_room_for(original.record(at).size, 0, none)
+
+  one_more_file_holds_its_blocks(original, at)
+  blocks_held_are_in_use(original, at + 1)
+  if original.continues_block(at) {
+    packer.less_room_is_room(
+      store.space.packer,
+      original.record(at).size % store.space.disk.block_size,
+      original.rest_of_block(at),
+    )
+  }
+}
+
+proof fn filling_stays_within_blocks(store: Store, was: Store, original: Original, at: Int) {
+  require original.is_valid(), original.lists_each_file(), 0 <= at < original.order.size
+  require was.space.has_same_layout(original.store.space), was.is_within_blocks(original, at)
+  require store.has_filled(was, original.order[at])
+  require store.slots[original.order[at]].record.size == original.record(at).size
+  claim store.is_within_blocks(original, at + 1)
+
+  record = store.slots[original.order[at]].record
+  saved = original.record(at)
+  one_more_file_holds_its_blocks(original, at)
+  prove original.store.space.holds(saved) and store.space.holds(record)
+  prove record.blocks.size <= saved.blocks.size
+  if original.continues_block(at + 1) { tails_are_in_order(original, at, at + 1) }
+  if record.tail is some(tail) {
+    size = store.space.packer.size_of(tail)
+    prove size == saved.size % store.space.disk.block_size
+    prove saved.tail is not none or record.blocks.size < saved.blocks.size
+    packer.best_fit_goes_by_tails(store.space.packer, was.space.packer, tail)
+    packer.shared_blocks_go_by_tails(store.space.packer, was.space.packer, tail)
+    if original.continues_block(at) {
+      packer.less_room_is_room(was.space.packer, size, original.rest_of_block(at))
+    }
+
+    if original.continues_block(at + 1) {
+      room = original.rest_of_block(at + 1)
+      packer.less_room_is_room(was.space.packer, size + room, original.rest_of_block(at))
+      if was.space.packer.has_room(size + room, nothing)
+          or not store.space.packer.has_neighbor(tail) {
+        packer.room_is_left(store.space.packer, was.space.packer, tail, room)
+      }
+    }
+  } else {
+    space.own_blocks_are_still_room(
+      store.space,
+      was.space,
+      record,
+      was.slots[original.order[at]].record,
+    )
+    if original.continues_block(at + 1) {
+      packer.less_room_is_room(
+        was.space.packer,
+        original.rest_of_block(at + 1),
+        original.rest_of_block(at),
+      )
+    }
+  }
+}
+
+// Whether this has the original's layout and slots, and just the first `count` of its files.
+spec fn Store.has_loaded(self, original: Original, count: Int) -> Bool {
+  opaque
+
+  original.lists_each_file()
+    and 0 <= count <= original.order.size
+    and @has_slots_of(original.store)
+    and @is_within_blocks(original, count)
+    and (every at in count..original.order.size { @slots[original.order[at]].state is :open })
+    and every at in 0..count {
+      @space.contents(@slots[original.order[at]].record)
+        == original.store.space.contents(original.record(at))
+    }
+}
+
+spec fn Store.has_slots_of(self, saved: Store) -> Bool {
+  @space.has_same_layout(saved.space)
+    and @slots.size == saved.slots.size
+    and every i in 0..@slots.size {
+      @slots[i].generation == saved.slots[i].generation
+        and (@slots[i].state is :vacant) == (saved.slots[i].state is :vacant)
+    }
+}
+
+proof fn nothing_is_loaded_at_first(store: Store, original: Original) {
+  require original.is_valid(), store.has_slots_of(original.store), store.is_blank()
+  claim store.has_loaded(original, 0)
+  claim store.slots.count(slot => slot.state is :open) == original.order.size
+
+  order_lists_each_file(original)
+  prove original.blocks_held(0) == 0
+}
+
+proof fn next_file_can_be_loaded(store: Store, original: Original, at: Int) {
+  require original.is_valid(), store.has_loaded(original, at), at < original.order.size
+  claim 0 <= at and original.lists_each_file() and store.slots.size == original.store.slots.size
+  claim store.slots[original.order[at]].state is :open
+  claim store.space.has_room_for(original.record(at).size, 0, none)
+
+  next_file_fits(store, original, at)
+}
+
+proof fn one_more_file_is_loaded(store: Store, was: Store, original: Original, at: Int) {
+  require original.is_valid(), original.lists_each_file(), 0 <= at < original.order.size
+  require was.has_loaded(original, at), store.has_filled(was, original.order[at])
+  require store.space.contents(store.slots[original.order[at]].record)
+    == original.store.space.contents(original.record(at))
+  claim store.has_loaded(original, at + 1)
+
+  filling_stays_within_blocks(store, was, original, at)
+  one_file_changed(store.space, store.slots, was.space, was.slots, original.order[at])
+}
+
+proof fn all_files_make_a_copy(store: Store, original: Original) {
+  require original.is_valid(), store.has_loaded(original, original.order.size)
+  claim store.is_copy_of(original.store)
+
+  blocks_held_are_in_use(original, original.order.size)
+}
+
+// Partway through the files, the next one's bytes come next.
+proof fn next_file_is_there(image: Reader, was: Reader, original: Original, at: Int) {
+  spec store = original.store
+  spec order = original.order
+
+  require 0 <= at < order.size, was.is_at_part(store.files_bytes(order))
+  require image.has_read(was, store.files_bytes(order[..at]))
+
+  claim image.is_at(store.file_bytes(order[at]))
+  claim store.files_bytes(order[..at + 1])
+    == store.files_bytes(order[..at]) + store.file_bytes(order[at])
+
+  prove store.files_bytes(order)
+    == store.files_bytes(order[..at + 1]) + store.files_bytes(order[at + 1..])
+  prove store.files_bytes(order[..at + 1])
+    == store.files_bytes(order[..at]) + store.file_bytes(order[at])
+}
+
+spec fn Store.has_layout(self, layout: Layout) -> Bool {
+  @space.disk.block_size == layout.block_size
+    and @space.record_capacity == layout.record_capacity
+    and @space.disk.max_blocks == layout.max_blocks
+}
+
+spec fn Store.is_blank(self) -> Bool {
+  (every slot in @slots { slot.state is not :closed and slot.record.is_empty() })
+    and @space.disk.used_blocks() == 0
+    and every id: PieceId { not @space.packer.is_tail(id) }
+}
+
+spec fn Header.describes(self, store: Store) -> Bool {
+  store.has_layout(@layout) and @slot_count == store.slots.size
+}
+
+spec fn SavedSlot.describes(self, slot: Slot) -> Bool {
+  @generation == slot.generation and @has_file == (slot.state is not :vacant)
+}
+
+spec fn describe(saved: [SavedSlot], slots: [Slot]) -> Bool {
+  saved.size == slots.size and every i in 0..saved.size { saved[i].describes(slots[i]) }
+}
+
+// Whether the store is ready for the original's files, and they come next in the image.
+spec fn Original.comes_next(self, store: Store, image: Reader) -> Bool {
+  @is_valid() and store.has_slots_of(@store) and image.is_at_part(@store.files_bytes(@order))
+}
+
+// The same for just one of them.
+spec fn Original.file_comes_next(self, at: Int, store: Store, image: Reader) -> Bool {
+  @is_valid()
+    and @lists_each_file()
+    and 0 <= at < @order.size
+    and store.has_loaded(self, at)
+    and store.slots.size == @store.slots.size
+    and store.slots[@order[at]].state is :open
+    and store.space.has_room_for(@record(at).size, 0, none)
+    and image.is_at(@store.file_bytes(@order[at]))
+}
+
+proof fn next_slot_is_there(image: Reader, was: Reader, at: Size) {
+  claim every saved: Store {
+    if at < saved.slots.size
+        and was.is_at_part(saved.slots.flat_map(slot_bytes))
+        and image.has_read(was, saved.slots[..at].flat_map(slot_bytes)) {
+      image.is_at(slot_bytes(saved.slots[at]))
+    }
+  } by {
+    prove saved.slots.flat_map(slot_bytes)
+      == saved.slots[..at].flat_map(slot_bytes)
+        + slot_bytes(saved.slots[at])
+        + saved.slots[at + 1..].flat_map(slot_bytes)
+  }
+}
+
+// A file that fits as a whole also fits a block at a time.
+proof fn next_block_fits(store: Store, was: Store, file: FileId, size: Size, left: Int) {
+  spec block_size = store.space.disk.block_size
+
+  require store.changes_only(was, file.slot), was.slots[file.slot].record.is_empty()
+  require was.space.has_room_for(size, 0, none), 0 < left <= size, (size - left) % block_size == 0
+  require store.slots[file.slot].record.size == size - left
+
+  claim store.can_grow(file, min(left, block_size))
+
+  record = store.slots[file.slot].record
+  prove store.space.holds(record)
+  space.own_blocks_are_still_room(store.space, was.space, record, was.slots[file.slot].record)
+}
