@@ -3,7 +3,7 @@
 
 pub module
 
-part image, proofs/store, proofs/loading, proofs/round_trip
+part image/format, image/save, image/load, proofs/store, proofs/loading, proofs/round_trip
 
 import ./core/disk { Block }
 import ./core/packer { Packer, PieceId, nothing }

@@ -1,121 +1,6 @@
-// Saves a store as an image, and loads one. FORMAT.md describes the bytes.
+// Loads a store from an image.
 
 part of tails
-
-const signature = "TAILSIMG"
-const version = 1
-
-// Returns the store's image. This works even if the store is full, or has open files.
-pub fn Store.save(self) -> List<u8> {
-  claim never panics
-  claim terminates
-  claim any original: Original {
-    identical(original.store, self)
-      and original.is_valid()
-      and result == @image_bytes(original.order)
-  }
-
-  var image = Writer.new(is_whole: true)
-  @write_image(edit image, _ => {})
-  prove Original { store: self, order: @saving_order() }.is_valid()
-  image.finish()
-}
-
-// Passes the store's image to `write`, in pieces of up to 128 KiB. If `write` fails, this stops,
-// and fails in the same way.
-pub fn Store.save_with<E>(self, write: fn([u8]) fails E) fails E {
-  var image = Writer.new(is_whole: false)
-  @write_image(edit image, write)
-  write(image.finish())
-}
-
-fn Store.write_image<E>(self, edit image: Writer, write: fn([u8]) fails E) fails E {
-  proved require image.written == [] and image.fields == []
-  claim if succeeds { image.written == @image_bytes(@saving_order()) }
-
-  image.put(signature)
-  image.put_number(version)
-  image.put_checksum()
-
-  image.put_number(@space.disk.block_size)
-  image.put_number(@space.record_capacity)
-  image.put_number(@space.disk.max_blocks)
-  image.put_number(@slots.size)
-  image.put_checksum()
-
-  spec before_slots = image
-  prove image.fields == start_bytes() + @header_bytes()
-  prove image.written == sealed([], start_bytes()) + sealed(start_bytes(), @header_bytes())
-  for index, slot in @slots {
-    invariant image.has_put(before_slots, @slots[..index].flat_map(slot_bytes))
-
-    image.put_number(slot.generation)
-    image.put([u8(slot.state is not :vacant)])
-    image.flush_if_full(write)
-  }
-
-  image.put_checksum()
-
-  spec before_files = image
-  prove image.has_put_part(before_slots, @slots.flat_map(slot_bytes))
-  order = @saving_order()
-  for at, index in order {
-    invariant image.has_put(before_files, @files_bytes(order[..at]))
-
-    @write_file(index, edit image, write)
-  }
-
-  image.put_checksum()
-  prove image.has_put_part(before_files, @files_bytes(order))
-}
-
-// Returns the slots that have files, with those whose tails share a block next to each other. In
-// that order, best fit starts at most one new block for each that's in use here (see FORMAT.md).
-fn Store.saving_order(self) -> List<Size> {
-  claim @is_saving_order(result)
-
-  var order = List<Size>()
-  for index, slot in @slots {
-    invariant order == range_list(0, index).filter(each => @has_file_in(each))
-
-    if slot.state is not :vacant { order.push(index) }
-  }
-
-  order.sort_by_int(index => @tail_address(index))
-  order
-}
-
-// Says where a slot's tail is among the blocks, or returns -1 if it has none.
-fn Store.tail_address(self, index: Size) -> Int {
-  require index < @slots.size
-  claim never panics
-
-  tail = @slots[index].record.tail else return -1
-  place = @space.packer.place_of(tail)
-  Int(place.block) * (1 << 16) + place.offset
-}
-
-fn Store.write_file<E>(self, index: Size, edit image: Writer, write: fn([u8]) fails E) fails E {
-  proved require index < @slots.size
-  claim if succeeds { image.has_put(old image, @file_bytes(index)) }
-
-  record = @slots[index].record
-  image.put_number(index)
-  image.put_number(record.size)
-  image.flush_if_full(write)
-
-  spec before = image
-  var done = 0
-  while done < record.size {
-    invariant done <= record.size and image.has_put(before, @space.contents(record)[..done])
-    decreases record.size - done
-
-    run = @space.run_at(record, done)
-    image.put(run)
-    image.flush_if_full(write)
-    done += run.size
-  }
-}
 
 // Makes a store with an image's layout, ids and contents. Its files are all closed, and their tails
 // are packed afresh.
@@ -182,8 +67,6 @@ fn read_start<E>(edit image: Reader, next: fn() -> List<u8>? fails E) fails E | 
 }
 
 type Header { layout: Layout, slot_count: Size }
-
-const header_size = 32
 
 fn read_header<E>(edit image: Reader, next: fn() -> List<u8>? fails E) -> Header
     fails E | ImageProblem {
@@ -420,57 +303,7 @@ fn read_contents<E>(
   store.close(file) catch _ { fail ImageProblem.damaged }
 }
 
-// The claims above are written in these terms.
-
-// The bytes that FORMAT.md gives for a store, with its files in this order.
-spec fn Store.image_bytes(self, order: [Size]) -> [u8] {
-  start = start_bytes()
-  header = @header_bytes()
-  slots = @slots.flat_map(slot_bytes)
-  files = @files_bytes(order)
-  sealed([], start)
-    + sealed(start, header)
-    + sealed(start + header, slots)
-    + sealed(start + header + slots, files)
-}
-
-spec fn start_bytes() -> [u8] { signature.bytes + number_bytes(version) }
-
-spec fn Store.header_bytes(self) -> [u8] {
-  opaque
-
-  claim result.size == header_size
-
-  number_bytes(@space.disk.block_size)
-    + number_bytes(@space.record_capacity)
-    + number_bytes(@space.disk.max_blocks)
-    + number_bytes(@slots.size)
-}
-
-spec fn slot_bytes(slot: Slot) -> List<u8> {
-  number_bytes(slot.generation) + [u8(slot.state is not :vacant)]
-}
-
-spec fn Store.files_bytes(self, order: [Size]) -> [u8] {
-  order.flat_map(index => @file_bytes(index))
-}
-
-spec fn Store.file_bytes(self, index: Size) -> List<u8> {
-  slot = @slots.get(index) else return []
-  number_bytes(index) + number_bytes(slot.record.size) + @space.contents(slot.record)
-}
-
-// Whether this lists each file's slot once, in the order of their tails.
-spec fn Store.is_saving_order(self, order: [Size]) -> Bool {
-  is_permutation(order, range_list(0, @slots.size).filter(index => @has_file_in(index)))
-    and every j in 0..order.size {
-      every i in 0..j { @tail_address(order[i]) <= @tail_address(order[j]) }
-    }
-}
-
-spec fn Store.has_file_in(self, index: Int) -> Bool {
-  @slots.get(index) is some(slot) and slot.state is not :vacant
-}
+// The claims above are written in these terms, and in those of format.stet and proofs/.
 
 // Whether every file is closed, and no two shared blocks' tails would all fit in one.
 pub spec fn Store.is_closed_and_tight(self) -> Bool {
