@@ -24,7 +24,6 @@ pub fn Writer.new(is_whole: Bool) -> Writer { Writer { is_whole } }
 pub fn Writer.put(edit self, bytes: [u8]) {
   claim @has_put(old self, bytes)
 
-  proof checksum_continues(@fields, bytes)
   @checksum = crc.crc64(@checksum, bytes)
   @pending.extend(bytes)
   (@written, @fields) = (proof_only(@written + bytes), proof_only(@fields + bytes))
@@ -105,8 +104,6 @@ pub fn Reader.has<E>(edit self, count: Size, next: fn() -> List<u8>? fails E) ->
   }
 
   while @buffer.size - @at < count {
-    invariant if @is_whole() { @unread() == (old self).unread() }
-
     piece = if @whole is some(image) { streams.next_from(image, edit @whole_at) } else { next() }
     bytes = piece else return false
     @buffer.remove_range(0, replace(edit @at, 0))
@@ -125,7 +122,6 @@ pub fn Reader.advance<E>(edit self, count: Size, next: fn() -> List<u8>? fails E
   }
 
   if not @has(count, next) { fail ImageProblem.damaged }
-  proof checksum_continues(@fields, @buffer[@at..@at + count])
   @checksum = crc.crc64(@checksum, @buffer[@at..@at + count])
   @fields = proof_only(@fields + @buffer[@at..@at + count])
   @at += count
@@ -212,11 +208,4 @@ pub spec fn Reader.has_read_part(self, was: Reader, fields: [u8]) -> Bool {
   @is_whole()
     and was.unread() == sealed(was.fields, fields) + @unread()
     and @fields == was.fields + fields
-}
-
-proof fn checksum_continues(first: [u8], second: [u8]) {
-  decreases second.size
-  claim crc.crc64_of(crc.crc64_of(0, first), second) == crc.crc64_of(0, first + second)
-
-  if second.size > 0 { checksum_continues(first, second[..second.size - 1]) }
 }

@@ -193,7 +193,6 @@ fn read_files<E>(edit store: Store, edit image: Reader, next: fn() -> List<u8>? 
 
   for done in 0..file_count {
     invariant store.slots.count(slot => slot.state is :open) == file_count - done
-    invariant store.open_files_are_empty() and store.is_tight()
     invariant every original: Original {
       if original.comes_next(old store, old image) {
         store.has_loaded(original, done)
@@ -282,13 +281,13 @@ fn read_contents<E>(
   var left = size
   while left > 0 {
     invariant store.changes_only(old store, file.slot)
-    invariant store.is_in(file, :open) == (old store).is_in(file, :open)
     invariant if store.is_in(file, :open) { store.has_best_fit(file) }
     invariant if is_sound {
       store.contents(file).size == size - left and image.has_read(old image, store.contents(file))
     }
 
-    invariant 0 <= left <= size and (left == 0 or (size - left) % store.space.disk.block_size == 0)
+    // It grows by whole blocks, so only the last append has a tail to find room for.
+    invariant left == 0 or (size - left) % store.space.disk.block_size == 0
 
     count = min(left, store.space.disk.block_size)
     prove if is_sound { store.can_grow(file, count) } by {

@@ -1,4 +1,9 @@
 // Why a saved store loads, with the same files, in no more blocks. None of this is compiled.
+//
+// The image lists the tails of each shared block together, in the order of their offsets. Once one
+// of them has started a new block, what's left of that block is at least what followed it in the
+// old one, so the rest of them fit. `is_within_blocks` says that, and is kept from one file to the
+// next.
 
 part of tails
 
@@ -27,6 +32,7 @@ spec fn Original.lists_each_file(self) -> Bool {
     and @order.size == @store.slots.count(slot => slot.state is not :vacant)
 }
 
+// The tail that a file had, or `nothing` if it had none or `at` is out of range.
 spec fn Original.tail(self, at: Int) -> PieceId {
   index = @order.get(at) else return nothing
   slot = @store.slots.get(index) else return nothing
@@ -90,7 +96,6 @@ proof fn tails_are_in_order(original: Original, first: Int, second: Int) {
   }
 
   order_lists_each_file(original)
-  prove original.order[first] != original.order[second]
   prove original.store.tail_address(original.order[first])
     <= original.store.tail_address(original.order[second])
 }
@@ -103,6 +108,7 @@ proof fn one_more_file_holds_its_blocks(original: Original, at: Int) {
       + Int(original.starts_block(at))
 }
 
+// The files' own blocks are all different, and so are the shared blocks that their tails start.
 proof fn blocks_held_are_in_use(original: Original, count: Int) {
   spec store = original.store
   spec size = original.order.size
@@ -112,9 +118,7 @@ proof fn blocks_held_are_in_use(original: Original, count: Int) {
 
   claim original.blocks_held(count) <= store.space.disk.used_blocks()
 
-  order_lists_each_file(original)
   if count < size {
-    one_more_file_holds_its_blocks(original, count)
     blocks_held_are_in_use(original, count + 1)
   } else {
     own_blocks_add_up(original)
@@ -184,6 +188,8 @@ proof fn next_file_fits(store: Store, original: Original, at: Int) {
   }
 }
 
+// A file takes no more full blocks than it had. If its tail had a block to itself, that pays for a
+// new shared one, and otherwise it uses the room or the block that its group has left.
 proof fn filling_stays_within_blocks(store: Store, was: Store, original: Original, at: Int) {
   require original.is_valid(), original.lists_each_file(), 0 <= at < original.order.size
   require was.space.has_same_layout(original.store.space), was.is_within_blocks(original, at)
@@ -262,7 +268,6 @@ proof fn nothing_is_loaded_at_first(store: Store, original: Original) {
   claim store.slots.count(slot => slot.state is :open) == original.order.size
 
   order_lists_each_file(original)
-  prove original.blocks_held(0) == 0
 }
 
 proof fn next_file_can_be_loaded(store: Store, original: Original, at: Int) {
@@ -306,8 +311,6 @@ proof fn next_file_is_there(image: Reader, was: Reader, original: Original, at: 
 
   prove store.files_bytes(order)
     == store.files_bytes(order[..at + 1]) + store.files_bytes(order[at + 1..])
-  prove store.files_bytes(order[..at + 1])
-    == store.files_bytes(order[..at]) + store.file_bytes(order[at])
 }
 
 spec fn Store.has_layout(self, layout: Layout) -> Bool {

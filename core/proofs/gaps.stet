@@ -155,7 +155,6 @@ pub proof fn shared_blocks_go_by_tails(packer: Packer, was: Packer, tail: PieceI
 
   claim packer.shared_blocks == was.shared_blocks + Int(is_alone)
 
-  prove if is_alone { not was.is_shared(packer.block_of(tail)) }
   prove every block: Block { packer.is_shared(block) == expected.has(block) }
   pigeonhole(packer.shared.keys(), block => block, expected.keys())
   pigeonhole(expected.keys(), block => block, packer.shared.keys())
@@ -180,17 +179,12 @@ pub proof fn room_is_left(packer: Packer, was: Packer, tail: PieceId, room: Int)
       prove was.is_free(was.block_of(gap), was.offset_of(gap), size + room, nothing)
       free_bytes_are_room(packer, was.block_of(gap), u16(was.offset_of(gap) + size), room, nothing)
     }
-  } else {
-    free_bytes_are_room(packer, packer.block_of(tail), u16(size), room, nothing)
   }
 }
 
 pub proof fn less_room_is_room(packer: Packer, size: Int, room: Int) {
   require packer.is_valid(), 0 < size <= room
   claim if packer.has_room(room, nothing) { packer.has_room(size, nothing) }
-
-  room_is_in_a_gap(packer, room, nothing)
-  room_is_in_a_gap(packer, size, nothing)
 }
 
 spec fn Packer.is_gap_of(self, id: PieceId, size: Int) -> Bool {

@@ -58,7 +58,5 @@ pub proof fn own_blocks_are_still_room(space: Space, was: Space, record: Record,
     room_goes_by_tails(space.packer, was.packer, nothing, size)
   }
 
-  prove space.packer.has_same_tails(was.packer, except: nothing)
-
   packer.shared_blocks_go_by_tails(space.packer, was.packer, nothing)
 }
