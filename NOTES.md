@@ -1,10 +1,10 @@
 # Notes
 
 ## Open questions about the spec
-- **Should loading take a limit on memory?** It takes none for what an image only says is there. But
-  each record that an image really lists gets its whole room, as it had in the saved store, so a
-  sound image of 9 KB can take 65 MB if its layout has the largest records. Refusing that would break
-  rule 12, so there's no limit. A caller who loads strangers' images can use `tasks.isolated`.
+- **May the limit be set below the blocks that are in use?** The ticket doesn't say. It's refused as
+  full, and the old limit stays, so remove or truncate files first. Otherwise the store's image would
+  carry a limit that its files might not fit in, and loading refuses that as damaged, which would
+  break rule 12. To let a folder be over its quota, images would need a new version.
 
 ## Rules that must always hold
 1. I read back exactly what I wrote, whatever forms my file has been through.
@@ -15,13 +15,16 @@
 5. A tail goes into the smallest gap that it fits, and takes a new block only if there's none.
 6. A call that's refused changes nothing, and a full store still lets me close, truncate and remove.
 7. The report tells me the space that's really used, and what plain rounding would use.
-8. I'm told that the store is full only if my file can't be stored without moving another.
+8. I'm told that the store is full only if my file can't be stored without moving another, or it
+   uses more blocks than the limit that I asked for.
 9. A removed file's id never finds anything again.
 10. A store's memory goes by the most files and blocks that it has had at once, and not by how
     large each file has ever been.
 11. What I saved is what I load: each id finds the same bytes, and a removed id finds nothing.
 12. A store that I saved always loads, in no more blocks than it had.
 13. Whatever bytes I load, I get a refusal or a store that keeps every rule.
+14. Changing the limit never alters, moves or loses a file.
+15. A store never grows past its current limit.
 
 ## Other rules that a user would notice
 - A file that's larger than its record's room has its tail in a block, even if the tail alone would
@@ -36,8 +39,11 @@
 - No call moves a neighbor's tail, so gaps add up only on loading.
 - The report charges each record's whole room, and no other bookkeeping.
 - Freed blocks are reused, and not erased.
+- The limit counts the blocks in use, whatever their numbers. So once it's been lowered, a tail may be
+  in a block whose number is above it.
 - A loaded store keeps the records of removed files, so that their ids stay missing. So the most files
   that it has had, for its memory and its image's size, counts those of the store that was saved.
+- Loading has no limit on memory, and each record that an image really lists takes its whole room.
 - A record that 2^56 files have been removed from is never used again. Only a forged image gets there.
 - Empty input, or input that starts differently from an image, isn't an image. Any other that's cut
   short is damaged. A version is only unknown if its checksum is right, and is otherwise damaged.
