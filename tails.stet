@@ -140,8 +140,20 @@ pub fn Store.new(layout: Layout = Layout {}) -> Store {
   claim result.space.disk.block_size == layout.block_size
   claim result.space.disk.max_blocks == layout.max_blocks
   claim result.space.record_capacity == layout.record_capacity
+  claim result.layout() == layout
 
   Store { space: Space.new(layout.block_size, layout.record_capacity, layout.max_blocks) }
+}
+
+// Returns the block size, the record's room and the current limit on blocks.
+pub fn Store.layout(self) -> Layout {
+  claim never panics
+
+  Layout {
+    block_size: @space.disk.block_size,
+    record_capacity: @space.record_capacity,
+    max_blocks: @space.disk.max_blocks,
+  }
 }
 
 // Makes an empty file, which is open.
