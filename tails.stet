@@ -17,8 +17,8 @@ pub type BlockSize = disk.BlockSize
 // From 0 to 2^32.
 pub type BlockCount = disk.BlockCount
 
-// The shape of a store, which is fixed when it's made. Each file's record can hold up to
-// `record_capacity` bytes of contents, which has to be less than a block.
+// The shape of a store. Only `max_blocks` can change once it's made. Each file's record can hold up
+// to `record_capacity` bytes of contents, which has to be less than a block.
 pub data Layout {
   block_size: BlockSize = 4096,
   record_capacity: Size = 128,
@@ -125,9 +125,8 @@ pub type Store { space: Space, slots: List<Slot> = [], vacant: List<Size> = [] }
   claim every i in 0..@vacant.size {
     every j in 0..i { @vacant[i] != @vacant[j] }
   }
-  claim every method {
-    @space.has_same_layout(old @space) and @keeps_ids_expired(old self)
-  }
+  claim every method { @keeps_ids_expired(old self) }
+  claim every method except [set_max_blocks] { @space.has_same_layout(old @space) }
   // A new record, with its room, is only made when no other can be reused.
   claim @space.room_bytes() == @slots.size * @space.record_capacity
   claim every method {
@@ -154,6 +153,18 @@ pub fn Store.layout(self) -> Layout {
     record_capacity: @space.record_capacity,
     max_blocks: @space.disk.max_blocks,
   }
+}
+
+// Raises or lowers the limit on blocks. It's refused as full if more blocks than that are in use,
+// since such a store's image might not load.
+pub fn Store.set_max_blocks(edit self, max_blocks: BlockCount) fails Problem {
+  claim never panics
+  claim if (old @space).disk.used_blocks() <= max_blocks { succeeds } else { fails :full }
+  claim if succeeds { @layout() == Layout { ..(old self).layout(), max_blocks } }
+  claim if fails { identical(self, old self) }
+
+  if max_blocks < @space.disk.used_blocks() { fail :full }
+  @space.set_max_blocks(max_blocks)
 }
 
 // Makes an empty file, which is open.

@@ -20,15 +20,16 @@ pub type Disk {
   pub readonly touched: BlockCount = 0,
   released: List<Block> = [],
 }
-  claim @touched <= @max_blocks and @bytes.size == @touched * @block_size
+  // The limit is on the blocks in use. More may have been touched while it was higher.
+  claim @touched - @released.size <= @max_blocks
+  claim @bytes.size == @touched * @block_size
   // Only blocks that were handed out have come back, and none has come back twice.
   claim every block in @released { block < @touched }
   claim every i in 0..@released.size {
     every j in 0..i { @released[i] != @released[j] }
   }
-  claim every method {
-    @block_size == old @block_size and @max_blocks == old @max_blocks
-  }
+  claim every method { @block_size == old @block_size }
+  claim every method except [set_max_blocks] { @max_blocks == old @max_blocks }
   // A block is only given memory when every one that has some is in use.
   claim every method { @touched == max(old @touched, @used_blocks()) }
 
@@ -42,6 +43,14 @@ pub fn Disk.new(block_size: BlockSize, max_blocks: BlockCount) -> Disk {
 pub fn Disk.used_blocks(self) -> Int { @touched - @released.size }
 
 pub fn Disk.free_blocks(self) -> Int { @max_blocks - @used_blocks() }
+
+pub fn Disk.set_max_blocks(edit self, max_blocks: BlockCount) {
+  proved require @used_blocks() <= max_blocks
+  claim never panics
+  claim @max_blocks == max_blocks and @has_same_blocks(old self) and @has_same_bytes(old self)
+
+  @max_blocks = max_blocks
+}
 
 // Hands out the block that was released last, which is the likeliest to be in the cache.
 pub fn Disk.allocate(edit self) -> Block {

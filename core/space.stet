@@ -55,6 +55,12 @@ pub fn Space.new(block_size: BlockSize, record_capacity: Size, max_blocks: Block
   Space { disk: Disk.new(block_size, max_blocks), packer: Packer.new(block_size), record_capacity }
 }
 
+pub fn Space.set_max_blocks(edit self, max_blocks: BlockCount) {
+  proved require @disk.used_blocks() <= max_blocks
+
+  @disk.set_max_blocks(max_blocks)
+}
+
 pub fn Space.new_record(edit self) -> Record {
   claim never panics
   claim identical(@disk, old @disk)

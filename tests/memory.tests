@@ -102,6 +102,12 @@ fn go_up_and_down(edit store: Store, file: FileId) {
   }
 }
 
+test "raising the limit takes no memory" {
+  var store = Store.new(Layout { max_blocks: 1 })
+  _ = store.add("x".repeat(1000))
+  expect sim.bytes_allocated(() => store.set_max_blocks(1 << 32)) == 0
+}
+
 // Each has just under 8 MB of blocks, in one file or in thousands.
 fn store_of_8_mb(file_size: Size) -> Store {
   var store = Store.new()
