@@ -36,7 +36,11 @@ fn churn(layout: Layout, file_count: Size) {
   report = store.report()
   check(report.rounded_bytes() > 2 * report.used_bytes(), "packing at least halves the space")
 
+  store.set_max_blocks(report.used_blocks())
+  check(store.report() == report, "the lowest limit leaves the report as it was")
+
   var loaded = Store.load(store.save())
+  check(loaded.layout().max_blocks == report.used_blocks(), "the image has the new limit")
   check(loaded.report().used_blocks() < report.used_blocks(), "loading gives blocks back")
 
   rng.shuffle(edit files)

@@ -2,7 +2,7 @@
 // This sees only what a user of the package does, and finds gaps by sorting the tails.
 
 import random
-import tails { FileId, Layout, Place, Problem, Store }
+import tails { BlockCount, FileId, Layout, Place, Problem, Store }
 
 // A file's number is taken modulo the number of files.
 type Step =
@@ -13,12 +13,16 @@ type Step =
   | open(u8)
   | close(u8)
   | remove(u8)
+  | set_limit(Limit)
 
 // A number of bytes. The last two go by the layout, so that at any block size there are files that
 // just fit, or just miss, a record, a gap or a block.
 type Amount = bytes(u8) | near_record(Nudge) | near_eighths_of_block(Eighths, Nudge)
 type Eighths = Int where 0 <= it <= 24
 type Nudge = Int where -2 <= it <= 2
+
+// A limit on blocks. The second is just above, at or just below the number that are in use.
+type Limit = blocks(BlockCount) | near_used(Nudge)
 
 data PlainFile { id: FileId, contents: List<u8> = [], is_open: Bool = true }
 data Tail { file: FileId, place: Place, size: Int }
@@ -43,12 +47,18 @@ fn World.size_of(self, amount: Amount) -> Size {
   }
 }
 
+fn World.count_of(self, limit: Limit) -> BlockCount {
+  match limit {
+    :blocks(count) => count
+    :near_used(nudge) => max(@blocks_held_except(none) + nudge, 0)
+  }
+}
+
 fn World.take_step(edit self, step: Step) {
   before = copy self
   changed = @apply(step) catch problem {
     expect problem == before.refusal(step)
-    expect @store.report() == before.store.report()
-    expect @files.all(file => @store.info(file.id) == before.store.info(file.id))
+    @check_nothing_moved(before)
     @check_files()
     return
   }
@@ -59,11 +69,18 @@ fn World.take_step(edit self, step: Step) {
   @check_files()
   @check_partial_reads()
   @check_space()
-  @check_placement(before, changed)
+  if changed is some(id) { @check_placement(before, id) } else { @check_nothing_moved(before) }
 }
 
-// Takes a step in the store and then in the plain list, and returns the file that it was about.
-fn World.apply(edit self, step: Step) -> FileId fails Problem {
+// Takes a step in the store and then in the plain list, and returns any file that it was about.
+fn World.apply(edit self, step: Step) -> FileId? fails Problem {
+  if step is :set_limit(limit) {
+    max_blocks = @count_of(limit)
+    @store.set_max_blocks(max_blocks)
+    @layout.max_blocks = max_blocks
+    return none
+  }
+
   if step is :add(count) {
     contents = @rng.bytes(@size_of(count))
     added = @store.add(contents)
@@ -79,7 +96,7 @@ fn World.apply(edit self, step: Step) -> FileId fails Problem {
 
   id = @files[index].id
   match step {
-    :create | :add(_) => panic("this step names no file")
+    :create | :add(_) | :set_limit(_) => panic("this step names no file")
     :append(_, count) => {
       bytes = @rng.bytes(@size_of(count))
       @store.append(id, bytes)
@@ -107,10 +124,10 @@ fn World.apply(edit self, step: Step) -> FileId fails Problem {
   id
 }
 
-// While there are no files, any step makes one.
+// While there are no files, a step that names one makes one.
 fn World.index_of(self, step: Step) -> Int? {
   match step {
-    :create | :add(_) => none
+    :create | :add(_) | :set_limit(_) => none
     :append(n, _) | :truncate(n, _) | :open(n) | :close(n) | :remove(n) => {
       if @files.is_empty() { none } else { Int(n) % @files.size }
     }
@@ -120,9 +137,10 @@ fn World.index_of(self, step: Step) -> Int? {
 // Says why a step should be refused, if it should.
 fn World.refusal(self, step: Step) -> Problem? {
   if step is :add(count) and not @can_hold(none, @size_of(count)) { return :full }
+  if step is :set_limit(limit) and @count_of(limit) < @blocks_held_except(none) { return :full }
   file = @files[try @index_of(step)]
   match step {
-    :create | :add(_) | :remove(_) => none
+    :create | :add(_) | :remove(_) | :set_limit(_) => none
     :open(_) => if file.is_open { :already_open } else { none }
     :append(_, _) | :truncate(_, _) | :close(_) if not file.is_open => :not_open
     :append(_, count) => {
@@ -138,14 +156,19 @@ fn World.can_hold(self, id: FileId?, size: Int) -> Bool {
   if size <= @layout.record_capacity { return true }
 
   tails = @tails_except(id)
-  owned = @files.filter(file => file.id != id).sum(file => @store.info(file.id).own_blocks)
   tail_size = size % @layout.block_size
   needs_block = tail_size > 0 and not @gaps(tails).any(gap => gap.size >= tail_size)
   needed = size / @layout.block_size + Int(needs_block)
-  owned + blocks_of(tails).size + needed <= @layout.max_blocks
+  @blocks_held_except(id) + needed <= @layout.max_blocks
+}
+
+fn World.blocks_held_except(self, id: FileId?) -> Int {
+  owned = @files.filter(file => file.id != id).sum(file => @store.info(file.id).own_blocks)
+  owned + blocks_of(@tails_except(id)).size
 }
 
 fn World.check_files(self) {
+  expect @store.layout() == @layout
   expect Set.of(@store.files()) == Set.of(@files.map(file => file.id))
   expect not @removed.any(id => @store.has(id))
 
@@ -212,6 +235,11 @@ fn World.check_space(self) {
     == @files.sum(file => file.contents.size.round_up(@layout.block_size))
   expect report.used_bytes()
     == report.used_blocks() * @layout.block_size + @files.size * @layout.record_capacity
+}
+
+fn World.check_nothing_moved(self, before: World) {
+  expect @store.report() == before.store.report()
+  expect @files.all(file => @store.info(file.id) == before.store.info(file.id))
 }
 
 // No other file's tail has moved, and if this file's tail was given a place, it's the best fit.
@@ -406,6 +434,23 @@ test "long, crowded runs keep the rules with large blocks" {
 
     world.take_step(world.random_step(edit rng, file, size))
     if at % 10 == 0 { world.check_image() }
+  }
+
+  world.check_nothing_is_left_after_removing_all()
+}
+
+// The limit stays close to the blocks in use, so it's often below the most that there have been.
+test "long runs keep the rules while the limit goes up and down" {
+  set_time_limit(120s)
+  (block_size, record_capacity) = each((1, 0), (7, 0), (16, 4), (40, 3))
+  var world = World.new(Layout { block_size, record_capacity })
+  var rng = random.new(each(0..3))
+  for _ in 0..600 {
+    file = u8(rng.below(256))
+    size = u8(rng.below(2 * block_size))
+    world.take_step(world.random_step(edit rng, file, :bytes(size)))
+    if rng.chance(0.2) { world.take_step(:set_limit(:near_used(rng.below(5) - 2))) }
+    world.check_image()
   }
 
   world.check_nothing_is_left_after_removing_all()
