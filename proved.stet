@@ -1,7 +1,7 @@
 // The harms that must never happen, in terms of the calls that a user makes. This file is only here
 // for its proofs, and the package's users can't import it.
 import ./core/packer
-import ./tails { FileId, ImageProblem, Layout, Problem, Store }
+import ./tails { BlockCount, FileId, ImageProblem, Layout, Problem, Store }
 
 pub type Call =
   | create
@@ -11,8 +11,9 @@ pub type Call =
   | append(FileId, List<u8>)
   | truncate(FileId, Size)
   | remove(FileId)
+  | set_max_blocks(BlockCount)
 
-// Nothing that's done to other files changes mine, whether those calls are accepted or refused.
+// Nothing that's done to other files or to the limit changes mine, be it accepted or refused.
 pub fn change_others_then_read(edit store: Store, mine: FileId, calls: [Call]) -> List<u8>
     fails Problem {
   require store.has(mine)
@@ -61,9 +62,25 @@ pub fn add_to_new_store(layout: Layout, contents: [u8]) fails Problem {
   _ = store.add(contents)
 }
 
+// Once I've set a quota, nothing takes the store past it until I set another.
+pub fn set_quota_then_change(edit store: Store, quota: BlockCount, calls: [Call]) fails Problem {
+  claim if succeeds {
+    if store.report() returns report { report.used_blocks() <= quota }
+  }
+
+  store.set_max_blocks(quota)
+  for call in calls {
+    invariant store.layout().max_blocks == quota
+
+    if call is not :set_max_blocks(_) {
+      call.make(edit store) catch _ {}
+    }
+  }
+}
+
 // What I saved is what I load, and it always loads, in no more blocks.
 pub fn save_then_load(store: Store) -> Store fails ImageProblem {
-  claim succeeds and result.is_copy_of(store)
+  claim succeeds and result.is_copy_of(store) and result.layout() == store.layout()
 
   Store.load(store.save())
 }
@@ -91,7 +108,7 @@ pub fn save_in_pieces(store: Store) {
 
 fn Call.file(self) -> FileId? {
   match self {
-    :create | :add(_) => none
+    :create | :add(_) | :set_max_blocks(_) => none
     :open(file) | :close(file) | :append(file, _) | :truncate(file, _) | :remove(file) => file
   }
 }
@@ -105,5 +122,6 @@ fn Call.make(self, edit store: Store) fails Problem {
     :append(file, bytes) => store.append(file, bytes)
     :truncate(file, size) => store.truncate(file, size)
     :remove(file) => store.remove(file)
+    :set_max_blocks(count) => store.set_max_blocks(count)
   }
 }

@@ -159,9 +159,18 @@ pub fn Store.layout(self) -> Layout {
 // since such a store's image might not load.
 pub fn Store.set_max_blocks(edit self, max_blocks: BlockCount) fails Problem {
   claim never panics
+  claim never allocates
   claim if (old @space).disk.used_blocks() <= max_blocks { succeeds } else { fails :full }
   claim if succeeds { @layout() == Layout { ..(old self).layout(), max_blocks } }
   claim if fails { identical(self, old self) }
+
+  // Each file keeps its id, bytes, open state and place, and the same blocks are in use.
+  claim every file: FileId {
+    if (old self).has(file) { @keeps(old self, file) } else { not @has(file) }
+  }
+
+  claim identical(@slots, old @slots) and identical(@space.packer, old @space.packer)
+  claim @space.disk.has_same_blocks(old @space.disk) and @space.has_same_bytes(old @space)
 
   if max_blocks < @space.disk.used_blocks() { fail :full }
   @space.set_max_blocks(max_blocks)
