@@ -32,3 +32,40 @@ Each of these was seen. None breaks a stated rule, but each could hurt a user.
    mails. Both saves succeeded, and the 5 were lost.
 7. **`load_from` takes an empty piece to mean that more is coming.** If `next` marks the end with
    empty pieces, as many reading calls do, and never returns none, loading never ends.
+
+## 2027-01-06, a second review, of commit 1187ab1
+**No bug was found.** This looked where the first review didn't, again from importing projects:
+- Builds for JavaScript and Wasm. Over 63,000 random steps, with blocks of 1 to 65,536 bytes, their
+  images and reports matched the native build's. Their ids stayed right as generations passed 2^32 and
+  2^53, and reached 2^56. `stet release` of the package passes.
+- Eight simulated tasks that append to one store until it's full. A copied store that's changed apart
+  from its original, a file appended to itself, and a `write` or `next` that fails with a `Problem`.
+- Seven million removed ids in one Set, three million of them from one record. Loading a store whose
+  blocks are numbered up to 40 million, with its limit cut to the 1.4 million in use.
+- Loading 21 MB in pieces from 1 byte to the whole image, which took at most 1.3 s. At the edges of the
+  largest block, `save_with`'s pieces stayed within 128 KiB.
+- Real memory: 5,000 files of 4 MB, each cut down in turn, took 13 MB. Raising the limit at each
+  refusal, 2,000 files that grow in step, and the report's text at the edges of each form.
+- README.md's way of saving, when a write fails partway: the old file stays whole. A save keeps the
+  file's permissions. Each flipped bit in the image's first 120 bytes was refused.
+
+### For the owner to decide
+These are beside the seven above. Each was seen. None breaks a stated rule, but each could hurt a user.
+
+8. **In README.md's way of saving, the names have no checksum.** Save Ann's mail as 1.eml and Bob's as
+   2.eml. Flip one bit of the first line, so that `"1.eml":"0-0"` becomes `"1.eml":"1-0"`. The file
+   loads, and 1.eml reads Bob's mail, with no warning. Of that line's 240 one-bit changes, 67 loaded
+   with a wrong name or a wrong mail.
+9. **Truncating packed tails may free no block, and can leave a store larger than plain rounding.** Add
+   10,000 files of 4,000 bytes, cut each to 200, and close it. The 2 MB still take 10,000 blocks, or
+   42 MB, and a limit of 9,999 is refused, though README.md offers truncating as a way to lower it.
+   Saving and loading brings that to 500 blocks, as does starting from files of 4,096 bytes.
+10. **Open files can fill a quota that's nearly empty.** With a limit of 10, add ten files of 200 bytes,
+    which take 1 block. Open each, and append 1 byte. Adding 129 bytes is now refused as full, with
+    2,010 bytes stored in 40,960. Closing them brings it back to 1 block.
+11. **Asking how much of a quota is used looks at every file.** The only way is
+    `report().used_blocks()`, and README.md doesn't give its cost. Adding 200,000 mails of 1,000 bytes
+    takes 0.1 s, and 57 s if that's asked after each. Twice the mails take at least four times as long.
+12. **An importer can't export three of the package's types to Python.** With `--lib python`, an
+    `export fn` that fails with `ImageProblem`, or returns a `Report` or a `FileInfo`, is refused as
+    `not-exportable`. The same functions build for C, and one that fails with `Problem` builds for both.
