@@ -2,27 +2,13 @@
 # Adds the package to a new project, as README.md says to, and uses it from there. The compiler lets
 # code inside a package do more with its types, so only this shows what a user can really write.
 set -eu
-
-package=$PWD
-project=$(mktemp -d)
-trap 'rm -rf "$project"' EXIT
-cd "$project"
-stet new . tool empty > /dev/null
-stet add "$package" local/tails > /dev/null
+. test/new_project.inc
 
 # Everything that's written as a user's code has to compile here too. It's run in the package.
 for file in "$package"/tests/*.tests "$package"/demo/main.stet "$package"/bench/main.stet; do
   name=$(basename "$(dirname "$file")")_$(basename "$file")
   sed 's|^import tails |import local/tails |' "$file" > "src/$name"
 done
-
-# Prints one of README.md's blocks, given its language and its number among those.
-readme_block() {
-  awk -v fence="\`\`\`$1" -v wanted="$2" '
-    /^```/ { is_inside = $0 == fence && ++count == wanted; next }
-    is_inside
-  ' "$package/README.md"
-}
 
 # README.md's examples have to print what README.md shows.
 readme_block stet 1 > src/main.stet
