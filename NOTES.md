@@ -25,6 +25,7 @@
 13. Whatever bytes I load, I get a refusal or a store that keeps every rule.
 14. Changing the limit never alters, moves or loses a file.
 15. A store never grows past its current limit.
+16. Saving as README.md shows never loses a mail that it said was saved.
 
 ## Other rules that a user would notice
 - A file that's larger than its record's room has its tail in a block, even if the tail alone would
