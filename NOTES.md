@@ -25,7 +25,8 @@
 13. Whatever bytes I load, I get a refusal or a store that keeps every rule.
 14. Changing the limit never alters, moves or loses a file.
 15. A store never grows past its current limit.
-16. Saving as README.md shows never loses a mail that it said was saved.
+16. Saving as README.md shows never loses a mail that it said was saved, and a damaged file is
+    refused.
 
 ## Other rules that a user would notice
 - A file that's larger than its record's room has its tail in a block, even if the tail alone would

@@ -22,7 +22,7 @@ test "a flipped bit in a name's id doesn't read someone else's mail" {
   expect damaged != saved
 
   io.save(path, damaged)
-  expect read_mail("1.eml") fails _
+  expect read_mail("1.eml") fails MailProblem.damaged
 }
 
 test "a file with any one bit flipped is refused" {
@@ -31,7 +31,7 @@ test "a file with any one bit flipped is refused" {
     for bit in 0..8 {
       var damaged = copy saved
       damaged[at] ^= u8(1 << bit)
-      expect decode(damaged) fails _
+      expect decode(damaged) fails MailProblem.damaged
     }
   }
 }
@@ -40,8 +40,8 @@ test "a file that's cut short is refused, and isn't saved over" {
   saved = save_ann_and_bob()
   for size in 0..saved.size {
     io.save(path, saved[..size])
-    expect read_mail("1.eml") fails _
-    expect add_mail("3.eml", "Cy") fails _
+    expect read_mail("1.eml") fails MailProblem.damaged
+    expect add_mail("3.eml", "Cy") fails MailProblem.damaged
     expect io.read(path) == saved[..size]
   }
 }
@@ -52,7 +52,7 @@ test "one save's names with another's image are refused" {
   add_mail("2.eml", "Bob")
   add_mail("1.eml", "Ann")
   bob_first = io.read(path)
-  expect decode(ann_names + bob_first[ann_names.size..]) fails _
+  expect decode(ann_names + bob_first[ann_names.size..]) fails MailProblem.damaged
 }
 
 // At each place in turn, `lost` bytes are replaced with `gained`.
@@ -68,7 +68,7 @@ test "only the very bytes that were saved load, whatever the names and mails" (
   saved = io.read(path)
   for at in 0..=saved.size {
     damaged = concat([saved[..at], gained, saved[min(at + lost, saved.size)..]])
-    if damaged != saved { expect decode(damaged) fails _ }
+    if damaged != saved { expect decode(damaged) fails MailProblem.damaged }
   }
 }
 END
