@@ -42,6 +42,21 @@ pub fn edit_then_read(edit store: Store, file: FileId, kept: Size, added: [u8]) 
   store.read(file)
 }
 
+// A file that I cut down ends up with the smallest gap that its tail fits, however full the store
+// is. If I cut nothing off, its tail stays where it was.
+pub fn cut_down(edit store: Store, file: FileId, kept: Size) fails Problem {
+  spec size = (old store).contents(file).size
+
+  claim if (old store).info(file) returns info and not info.is_open and kept <= size { succeeds }
+  claim if succeeds and kept < size { store.has_best_fit(file) }
+  claim if kept == size { store.keeps_tail_in_place(old store, file) }
+  claim store.leaves_others_alone(old store, file)
+
+  store.open(file)
+  store.truncate(file, kept)
+  store.close(file)
+}
+
 // A removed file's id never lets me read a file that came later.
 pub fn remove_then_change(edit store: Store, file: FileId, calls: [Call]) fails Problem {
   claim if succeeds { store.read(file) fails :missing }

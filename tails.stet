@@ -241,6 +241,7 @@ pub fn Store.close(edit self, file: FileId) fails Problem {
 
   // A tail that this packs gets the best fit, and one that already had it keeps it.
   claim if (old self).tail_of(file) is none or (old self).has_best_fit(file) { @has_best_fit(file) }
+  claim @space.disk.used_blocks() <= (old @space).disk.used_blocks()
   claim if succeeds { @changes_only(old self, file.slot) }
 
   edit slot = @slots[@find_open(file)]
@@ -295,6 +296,7 @@ pub fn Store.truncate(edit self, file: FileId, size: Size) fails Problem {
 
   claim @leaves_others_alone(old self, file) and @keeps_tail_in_place(old self, file)
   claim if (old self).tail_of(file) is none { @tail_of(file) is none }
+  claim @space.disk.used_blocks() <= (old @space).disk.used_blocks()
 
   edit slot = @slots[@find_open(file)]
   if size > slot.record.size { fail :past_end }
@@ -563,12 +565,12 @@ spec fn Store.tail_of(self, file: FileId) -> PieceId? {
   if @has(file) { @slots[file.slot].record.tail } else { none }
 }
 
-spec fn Store.has_best_fit(self, file: FileId) -> Bool {
+pub spec fn Store.has_best_fit(self, file: FileId) -> Bool {
   if @tail_of(file) is some(tail) { @space.packer.is_best_fit(tail) }
 }
 
 // Whether a file that had a tail, and still has one, has it in the same place.
-spec fn Store.keeps_tail_in_place(self, was: Store, file: FileId) -> Bool {
+pub spec fn Store.keeps_tail_in_place(self, was: Store, file: FileId) -> Bool {
   if was.tail_of(file) is some(tail) and @tail_of(file) is not none {
     @tail_of(file) == tail and @space.packer.starts_as_in(was.space.packer, tail)
   }

@@ -24,7 +24,15 @@ type Nudge = Int where -2 <= it <= 2
 // A limit on blocks. The second is just above, at or just below the number that are in use.
 type Limit = blocks(BlockCount) | near_used(Nudge)
 
-data PlainFile { id: FileId, contents: List<u8> = [], is_open: Bool = true }
+data PlainFile {
+  id: FileId,
+  contents: List<u8> = [],
+  is_open: Bool = true,
+
+  // Whether it has been cut shorter, and hasn't grown or been closed since.
+  is_cut: Bool = false,
+}
+
 data Tail { file: FileId, place: Place, size: Int }
 data Gap { place: Place, size: Int }
 
@@ -69,6 +77,10 @@ fn World.take_step(edit self, step: Step) {
   @check_files()
   @check_partial_reads()
   @check_space()
+  if step is :truncate(_, _) | :close(_) {
+    expect @store.report().used_blocks() <= before.store.report().used_blocks()
+  }
+
   if changed is some(id) { @check_placement(before, id) } else { @check_nothing_moved(before) }
 }
 
@@ -101,9 +113,11 @@ fn World.apply(edit self, step: Step) -> FileId? fails Problem {
       bytes = @rng.bytes(@size_of(count))
       @store.append(id, bytes)
       @files[index].contents.extend(bytes)
+      if not bytes.is_empty() { @files[index].is_cut = false }
     }
     :truncate(_, size) => {
       @store.truncate(id, @size_of(size))
+      if @size_of(size) < @files[index].contents.size { @files[index].is_cut = true }
       @files[index].contents.truncate(@size_of(size))
     }
     :open(_) => {
@@ -113,6 +127,7 @@ fn World.apply(edit self, step: Step) -> FileId? fails Problem {
     :close(_) => {
       @store.close(id)
       @files[index].is_open = false
+      @files[index].is_cut = false
     }
     :remove(_) => {
       @store.remove(id)
@@ -242,13 +257,18 @@ fn World.check_nothing_moved(self, before: World) {
   expect @files.all(file => @store.info(file.id) == before.store.info(file.id))
 }
 
-// No other file's tail has moved, and if this file's tail was given a place, it's the best fit.
+// No other file's tail has moved. This file's has the best fit if it's new, has grown, or was cut
+// and is now closed. Otherwise it's where it was.
 fn World.check_placement(self, before: World, id: FileId) {
   neighbors = before.tails_except(id)
   expect @tails_except(id) == neighbors
 
   tail = @tail_of(id) else return
-  if before.tail_of(id) is some(earlier) and @store.info(id).size <= before.store.info(id).size {
+  info = @store.info(id)
+  was_cut = before.files.any(file => file.id == id and file.is_cut)
+  if before.tail_of(id) is some(earlier)
+      and info.size <= before.store.info(id).size
+      and (info.is_open or not was_cut) {
     expect tail.place == earlier.place
     return
   }
@@ -300,7 +320,7 @@ fn World.reload(edit self) {
   expect image.size <= @files.sum(file => file.contents.size) + 32 * @most_files + 1000
 
   @store = Store.load(image)
-  for edit file in @files { file.is_open = false }
+  for edit file in @files { (file.is_open, file.is_cut) = (false, false) }
   expect @store.report().used_blocks() <= saved_blocks
   @check_removed_ids()
   @check_files()
@@ -399,6 +419,26 @@ test "a file that's cut down and grows again keeps the rules, at every small siz
       }
     }
   }
+}
+
+// Random runs seldom cut a packed tail, or change the gaps between that and closing its file.
+test "a tail that's cut keeps the rules, whatever happens before it's closed" (
+  sizes: [u8; 6],
+  gone: u8,
+  file: u8,
+  kept: u8,
+  meanwhile: [Step; 2],
+) {
+  var world = World.new(Layout { block_size: 16, record_capacity: 1 })
+  for size in sizes { world.take_step(:add(:bytes(size % 40))) }
+  world.take_step(:remove(gone))
+  if each(false, true) { world.take_step(:set_limit(:near_used(0))) }
+
+  index = file % 5
+  world.take_step(:open(index))
+  world.take_step(:truncate(index, :bytes(u8(kept % (world.files[index].contents.size + 1)))))
+  for step in meanwhile { world.take_step(step) }
+  for at in 0..world.files.size { world.take_step(:close(u8(at))) }
 }
 
 // Generated lists are short, and seldom crowd a block or fill a store. These runs do both.
