@@ -27,12 +27,14 @@
 15. A store never grows past its current limit.
 16. Saving as README.md shows never loses a mail that it said was saved, and a damaged file is
     refused.
+17. Cutting a file down never takes more blocks, and never alters or moves another file.
+18. Once it's closed, a tail that I cut has been given the smallest gap that it fits.
 
 ## Other rules that a user would notice
 - A file that's larger than its record's room has its tail in a block, even if the tail alone would
   fit in the record.
-- A tail that's truncated stays where it is. One that grows is placed afresh, in the record if the
-  whole file fits there.
+- A packed tail that grows is placed afresh at once, in the record if the whole file fits there. If it
+  was cut before that, closing doesn't place it again.
 - An open file that's cut down may keep a block until it's closed.
 - If no block is free, an open file grows in the best gap, and so can be packed while it's open.
 - A file has one open state and not a count, so opening it twice is refused.

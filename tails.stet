@@ -108,6 +108,8 @@ pub type Store { space: Space, slots: List<Slot> = [], vacant: List<Size> = [] }
       slot.record.blocks.size == slot.record.size / @space.disk.block_size
     }
   }
+  // Only an open file has a cut tail that's still to be placed afresh.
+  claim every slot in @slots { slot.state is :open or not slot.record.is_tail_cut }
   // Each file has just the space that it needs, and none of that is free or is another file's.
   claim @space.is_valid() and each_has_its_own(@space, @slots)
   // Each block or tail that's in use belongs to a file.
@@ -222,13 +224,16 @@ pub fn Store.open(edit self, file: FileId) fails Problem {
   claim if succeeds { @is_in(file, :open) } else { identical(self, old self) }
   claim @contents(file) == (old self).contents(file)
   claim @leaves_others_alone(old self, file) and @keeps_tail_in_place(old self, file)
+  claim @tail_of(file) == (old self).tail_of(file)
+  claim if succeeds { not @has_cut_tail(file) }
 
   edit slot = @slots[@find(file)]
   if slot.state is :open { fail :already_open }
   slot.state = :open
 }
 
-// Closes a file, and puts it in its smallest form. This works even if the store is full.
+// Closes a file, and puts it in its smallest form. If its packed tail was cut shorter, that moves
+// to the smallest gap that it fits. This works even if the store is full.
 pub fn Store.close(edit self, file: FileId) fails Problem {
   claim never panics except [Packer.new_piece]
   claim terminates
@@ -237,9 +242,16 @@ pub fn Store.close(edit self, file: FileId) fails Problem {
   claim (fails :not_open) == (old self).is_in(file, :closed)
   claim if succeeds { @is_in(file, :closed) } else { identical(self, old self) }
   claim @contents(file) == (old self).contents(file)
-  claim @leaves_others_alone(old self, file) and @keeps_tail_in_place(old self, file)
+  claim @leaves_others_alone(old self, file)
 
-  // A tail that this packs gets the best fit, and one that already had it keeps it.
+  // A tail that was cut gets the best fit, and any other that's already packed stays where it is.
+  claim if (old self).has_cut_tail(file) {
+    @has_best_fit(file)
+  } else {
+    @keeps_tail_in_place(old self, file)
+  }
+
+  // A tail that this packs gets the best fit, and one that already had it still has.
   claim if (old self).tail_of(file) is none or (old self).has_best_fit(file) { @has_best_fit(file) }
   claim @space.disk.used_blocks() <= (old @space).disk.used_blocks()
   claim if succeeds { @changes_only(old self, file.slot) }
@@ -264,7 +276,7 @@ pub fn Store.append(edit self, file: FileId, bytes: [u8]) fails Problem {
   }
 
   claim if bytes.is_empty() { identical(self, old self) }
-  claim if succeeds and not bytes.is_empty() { @has_best_fit(file) }
+  claim if succeeds and not bytes.is_empty() { @has_best_fit(file) and not @has_cut_tail(file) }
 
   // A growing file is only packed if there aren't enough free blocks for it to have its own.
   claim if succeeds and not bytes.is_empty() and @tail_of(file) is not none {
@@ -296,6 +308,11 @@ pub fn Store.truncate(edit self, file: FileId, size: Size) fails Problem {
 
   claim @leaves_others_alone(old self, file) and @keeps_tail_in_place(old self, file)
   claim if (old self).tail_of(file) is none { @tail_of(file) is none }
+  claim if size == (old self).contents(file).size { @tail_of(file) == (old self).tail_of(file) }
+  claim if succeeds and @tail_of(file) is not none {
+    @has_cut_tail(file) == ((old self).has_cut_tail(file) or size < (old self).contents(file).size)
+  }
+
   claim @space.disk.used_blocks() <= (old @space).disk.used_blocks()
 
   edit slot = @slots[@find_open(file)]
@@ -563,6 +580,10 @@ spec fn Store.changes_only(self, was: Store, index: Size) -> Bool {
 
 spec fn Store.tail_of(self, file: FileId) -> PieceId? {
   if @has(file) { @slots[file.slot].record.tail } else { none }
+}
+
+spec fn Store.has_cut_tail(self, file: FileId) -> Bool {
+  @has(file) and @slots[file.slot].record.is_tail_cut
 }
 
 pub spec fn Store.has_best_fit(self, file: FileId) -> Bool {

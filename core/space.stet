@@ -15,6 +15,9 @@ pub type Record {
   pub readonly blocks: List<Block> = [],
   pub readonly tail: PieceId? = none,
 
+  // Whether the packed tail has been cut shorter since it was given its place.
+  pub readonly is_tail_cut: Bool = false,
+
   // The longest that `blocks` has been since it last gave back its spare memory.
   most_blocks: Size = 0,
 }
@@ -125,7 +128,7 @@ pub fn Space.append(edit self, edit record: Record, bytes: [u8], wanted: Ending)
   claim result or (identical(self, old self) and identical(record, old record))
   claim if result { @contents(record) == (old self).contents(old record) + bytes }
   claim if bytes.is_empty() { identical(self, old self) and identical(record, old record) }
-  claim if result and not bytes.is_empty() { @has_best_fit(record) }
+  claim if result and not bytes.is_empty() { @has_best_fit(record) and not record.is_tail_cut }
   claim if result and not bytes.is_empty() and record.tail is not none and wanted is :own_block {
     not (old self).has_blocks_for(record.size, old record)
   }
@@ -164,8 +167,14 @@ pub fn Space.truncate(edit self, edit record: Record, size: Size) {
     old record.tail == tail and @packer.starts_as_in(old @packer, tail)
   }
 
+  claim if size == old record.size { record.tail == old record.tail }
+  claim record.is_tail_cut
+    == (record.tail is not none and (old record.is_tail_cut or size < old record.size))
+  claim @disk.used_blocks() <= (old @disk).used_blocks()
+
   if record.tail is some(tail) {
     tail_size = size - record.blocks.size * @disk.block_size
+    record.is_tail_cut = record.is_tail_cut or size < record.size
     if tail_size > 0 { @packer.shrink(tail, tail_size) } else { @release_tail(edit record) }
   }
 
@@ -173,7 +182,8 @@ pub fn Space.truncate(edit self, edit record: Record, size: Size) {
   record.size = size
 }
 
-// Puts the file in its smallest form. This never needs a free block.
+// Puts the file in its smallest form, and places a tail that was cut afresh. This never needs a
+// free block.
 pub fn Space.settle(edit self, edit record: Record) {
   proved require @is_valid() and @holds(record)
   claim never panics except [Packer.new_piece]
@@ -181,8 +191,9 @@ pub fn Space.settle(edit self, edit record: Record) {
   claim record.blocks.size == record.size / @disk.block_size
   claim record.size == old record.size
   claim if record.size <= @record_capacity { record.is_inline() }
-  claim if old record.tail is none { @has_best_fit(record) }
-  claim if old record.tail is not none and record.tail is not none {
+  claim @disk.used_blocks() <= (old @disk).used_blocks() and not record.is_tail_cut
+  claim if old record.tail is none or old record.is_tail_cut { @has_best_fit(record) }
+  claim if old record.tail is not none and record.tail is not none and not old record.is_tail_cut {
     identical(self, old self) and identical(record, old record)
   }
 
@@ -193,6 +204,10 @@ pub fn Space.settle(edit self, edit record: Record) {
     @move_into_record(edit record)
   } else if record.size < record.blocks.size * @disk.block_size {
     @pack_last_block(edit record)
+  } else if record.is_tail_cut {
+    // Its old space is freed first, so there's room even in a full store.
+    proof packer.tail_leaves_room_for_itself(@packer, record.tail else nothing)
+    @make_room(edit record, record.size, :shared_block)
   }
 }
 
@@ -215,17 +230,18 @@ fn Space.choose_ending(self, record: Record, size: Size, wanted: Ending) -> Endi
 }
 
 // Gives the file space for `size` bytes, and moves into it whatever was in its record or its packed
-// tail. `choose_ending` has checked that there's enough.
+// tail. There has to be enough.
 fn Space.make_room(edit self, edit record: Record, size: Size, ending: Ending) {
   proved require @is_valid() and @holds(record)
-  proved require size > record.size and size > record.blocks.size * @disk.block_size
+  proved require size >= record.size and size > record.blocks.size * @disk.block_size
   proved require @can_end(record, size, ending)
   claim never panics except [Packer.new_piece]
   claim @is_valid() and @owns(record) and @spares_others(old self, record, old record)
   claim @is_shaped_for(record, size) and not record.is_inline() and record.size == old record.size
   claim @contents(record) == (old self).contents(old record)
   claim if ending is :own_block { record.tail is none }
-  claim @has_best_fit(record)
+  claim @has_best_fit(record) and not record.is_tail_cut
+  claim @disk.used_blocks() == (old self).used_blocks_after(old record, size, ending)
 
   proof offsets_are_in_order(record.size, @disk.block_size)
   was_inline = record.is_inline()
@@ -252,7 +268,8 @@ fn Space.reshape(edit self, edit record: Record, size: Size, ending: Ending) {
   claim @is_shaped_for(record, size) and not record.is_inline() and record.size == old record.size
   claim (old record.blocks).is_prefix_of(record.blocks)
   claim if ending is :own_block { record.tail is none }
-  claim @has_best_fit(record)
+  claim @has_best_fit(record) and not record.is_tail_cut
+  claim @disk.used_blocks() == (old self).used_blocks_after(old record, size, ending)
   claim @disk.has_same_bytes(old @disk)
 
   @release_tail(edit record)
@@ -324,6 +341,8 @@ fn Space.place_tail(edit self, edit record: Record, size: Size) {
   claim never panics except [Packer.new_piece]
   claim @is_valid() and @owns(record) and @spares_others(old self, record, old record)
   claim record.tail is some(tail) and @packer.size_of(tail) == size
+  claim @packer.shared_blocks
+    == old @packer.shared_blocks + Int(not (old @packer).has_room(size, nothing))
   claim @has_best_fit(record)
   claim @disk.has_same_bytes(old @disk)
 
@@ -342,6 +361,7 @@ fn Space.release_tail(edit self, edit record: Record) {
   claim @disk.has_same_bytes(old @disk)
 
   tail = record.tail.take() else return
+  record.is_tail_cut = false
   if @packer.remove(tail) is some(block) { @disk.release(block) }
 }
 
@@ -440,7 +460,7 @@ pub spec fn Space.owns(self, record: Record) -> Bool {
     and (every i in 0..record.blocks.size {
       every j in 0..i { record.blocks[i] != record.blocks[j] }
     })
-    and if record.tail is some(tail) { @packer.is_tail(tail) }
+    and if record.tail is some(tail) { @packer.is_tail(tail) } else { not record.is_tail_cut }
 }
 
 // Whether a record names the space that `size` bytes need, and no more.

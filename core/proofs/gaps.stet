@@ -70,6 +70,14 @@ proof fn span_is_room(packer: Packer, size: Int, tail: PieceId) {
   free_bytes_are_room(packer, packer.block_of(tail), u16(packer.span_start(tail)), size, tail)
 }
 
+// A tail that's lifted out either frees its block, or leaves a gap that it fits.
+pub proof fn tail_leaves_room_for_itself(packer: Packer, tail: PieceId) {
+  require packer.is_valid(), packer.is_tail(tail)
+  claim if packer.has_neighbor(tail) { packer.has_room(packer.size_of(tail), tail) }
+
+  if packer.has_neighbor(tail) { span_is_room(packer, packer.size_of(tail), tail) }
+}
+
 pub proof fn free_bytes_are_room(
   packer: Packer,
   block: Block,

@@ -8,12 +8,17 @@ spec fn Space.capacity_of(self, record: Record) -> Int {
     + if record.tail is some(tail) { @packer.size_of(tail) } else { 0 }
 }
 
-// Whether there are enough free blocks for a file to grow to `size`, and end in this way.
-spec fn Space.can_end(self, record: Record, size: Int, ending: Ending) -> Bool {
+// How many blocks would be in use if a file had `size` bytes, and ended in this way.
+spec fn Space.used_blocks_after(self, record: Record, size: Int, ending: Ending) -> Int {
   tail_size = size % @disk.block_size
   takes_gap = ending is :shared_block and @packer.has_room(tail_size, record.tail else nothing)
-  size / @disk.block_size + Int(tail_size > 0 and not takes_gap)
-    <= record.blocks.size + @disk.free_blocks() + Int(@frees_block(record.tail))
+  held_by_others = @disk.used_blocks() - record.blocks.size - Int(@frees_block(record.tail))
+  held_by_others + size / @disk.block_size + Int(tail_size > 0 and not takes_gap)
+}
+
+// Whether there are enough free blocks for that.
+spec fn Space.can_end(self, record: Record, size: Int, ending: Ending) -> Bool {
+  @used_blocks_after(record, size, ending) <= @disk.max_blocks
 }
 
 // A file has no block twice, so its size is far from overflowing.
