@@ -5,6 +5,7 @@ pub module
 
 part image/format, image/save, image/load, proofs/store, proofs/loading, proofs/round_trip
 
+import cost
 import ./core/disk { Block }
 import ./core/packer { Packer, PieceId, nothing }
 import ./core/report
@@ -155,6 +156,15 @@ pub fn Store.layout(self) -> Layout {
     record_capacity: @space.record_capacity,
     max_blocks: @space.disk.max_blocks,
   }
+}
+
+// Returns how many blocks count toward the limit. This takes the same time in a store of any size.
+pub fn Store.used_blocks(self) -> Int {
+  claim never panics
+  claim cost.steps() <= 1
+  claim if @report() returns report { result == report.used_blocks() }
+
+  @report().used_blocks()
 }
 
 // Raises or lowers the limit on blocks. It's refused as full if more blocks than that are in use,

@@ -4,8 +4,6 @@ fn small_store(max_blocks: BlockCount = 100) -> Store {
 
 fn Store.text(self, file: FileId) -> Text { @read(file).utf8_lossy() }
 
-fn Store.used_blocks(self) -> Int { @space.disk.used_blocks() }
-
 fn packed(block: u32, offset: Size) -> Form { :packed(Place { block, offset }) }
 
 test "files that grow in turns each read back their own bytes" {

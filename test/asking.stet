@@ -15,7 +15,7 @@ fn main() {
   start = Clock.monotonic()
   for count in 1..=file_count {
     _ = store.add(mail)
-    if store.report().used_blocks() != count.ceil_div(4) { panic("four files share each block") }
+    if store.used_blocks() != count.ceil_div(4) { panic("four files share each block") }
     if count % 1000 == 0 and Clock.monotonic() - start > allowed {
       panic("asking took over {allowed}, after only {count} files")
     }

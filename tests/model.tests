@@ -241,6 +241,7 @@ fn World.check_space(self) {
   tails = @tails()
   expect report.shared_blocks == blocks_of(tails).size
   expect report.own_blocks == @files.sum(file => @store.info(file.id).own_blocks)
+  expect report.used_blocks() == @store.used_blocks()
   expect report.used_blocks() <= min(@layout.max_blocks, report.rounded_blocks)
 
   expect report.files == @files.size and report.packed_tails == tails.size
