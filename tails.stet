@@ -164,7 +164,7 @@ pub fn Store.used_blocks(self) -> Int {
   claim cost.steps() <= 1
   claim if @report() returns report { result == report.used_blocks() }
 
-  @report().used_blocks()
+  @space.disk.used_blocks()
 }
 
 // Raises or lowers the limit on blocks. It's refused as full if more blocks than that are in use,
@@ -460,7 +460,8 @@ pub fn Store.files(self) -> List<FileId> {
   files
 }
 
-// Compares the space used with plain rounding. This looks at every file.
+// Compares the space used with plain rounding. This looks at every file, so to check a quota, call
+// `used_blocks`.
 pub fn Store.report(self) -> Report {
   spec files = @slots.filter(slot => slot.state is not :vacant)
   spec rounded = @slots.sum(slot => slot.record.size.ceil_div(@space.disk.block_size))

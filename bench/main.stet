@@ -22,7 +22,7 @@ fn small_files(source: [u8]) {
     for _ in 0..file_count { files.push(store.add(source[..file_size(edit rng)])) }
   })
 
-  Console.print("{store.report()}")
+  time("report", 1, () => Console.print("{store.report()}"))
   var buffer = copy source, bytes_read = 0
   time("read at random", file_count, () => {
     for _ in 0..file_count {
