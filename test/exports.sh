@@ -1,0 +1,28 @@
+#!/bin/sh
+# Checks that a project which imports the package can pass its types on to other languages.
+set -eu
+. test/new_project.inc
+
+cat > mail.stet << 'END'
+import local/tails { FileInfo, ImageProblem, Problem, Report, Store }
+
+export fn report_of(contents: [u8]) -> Report fails Problem {
+  var store = Store.new()
+  _ = store.add(contents)
+  store.report()
+}
+
+export fn info_of(contents: [u8]) -> FileInfo fails Problem {
+  var store = Store.new()
+  file = store.add(contents)
+  store.info(file)
+}
+
+export fn count_files(image: [u8]) -> Int fails ImageProblem { Store.load(image).files().size }
+END
+
+if [ "${1:-}" = release ]; then
+  stet release mail.stet --lib python -o python
+else
+  stet build --dev mail.stet --lib python -o python
+fi
