@@ -26,3 +26,16 @@ if [ "${1:-}" = release ]; then
 else
   stet build --dev mail.stet --lib python -o python
 fi
+
+# Every public type has to pass both ways to every language, including any that's added later.
+# Only Store and FileId may not, since their insides are private.
+types=$(sed -nE 's/^pub (type|data) ([A-Za-z]+).*/\2/p' "$package/tails.stet" | grep -vxE 'Store|FileId')
+{
+  echo "import local/tails"
+  for type in $types; do
+    name=$(echo "$type" | tr A-Z a-z)
+    echo "export fn pass_$name(take value: tails.$type) -> tails.$type { value }"
+  done
+} > types.stet
+
+stet check types.stet --lib c,python,rust,go,swift,kotlin,js
