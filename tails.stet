@@ -3,20 +3,23 @@
 
 pub module
 
-part image/format, image/save, image/load, proofs/store, proofs/loading, proofs/round_trip
+part core/report, image/format, image/save, image/load
+part proofs/store, proofs/loading, proofs/round_trip
 
 import cost
 import ./core/disk { Block }
 import ./core/packer { Packer, PieceId, nothing }
-import ./core/report
 import ./core/space { Record, Space, other_file_is_spared }
 import ./core/stream { Reader, Writer, checksum_bytes, number_bytes, sealed }
 
-// From 1 to 65,536 bytes.
-pub type BlockSize = disk.BlockSize
+// Each public type is declared in this module, and core/ imports those that it needs. An alias of a
+// private module's type would do for Stet, but couldn't be passed on to another language.
+
+// From 1 to 65,536 bytes, since an offset within a block has to fit in 16 bits.
+pub type BlockSize = Int where 1 <= it <= 1 << 16
 
 // From 0 to 2^32.
-pub type BlockCount = disk.BlockCount
+pub type BlockCount = Int where 0 <= it <= disk.block_limit
 
 // The shape of a store. Only `max_blocks` can change once it's made. Each file's record can hold up
 // to `record_capacity` bytes of contents, which has to be less than a block.
@@ -41,11 +44,21 @@ Problem is Shown {
   }
 }
 
-// Why an image wasn't loaded: `not_an_image`, `unknown_version` or `damaged`.
-pub type ImageProblem = stream.ImageProblem
+// Why an image wasn't loaded.
+pub type ImageProblem = not_an_image | unknown_version | damaged
+
+ImageProblem is Shown {
+  fn text(self) -> Text {
+    match self {
+      :not_an_image => "this isn't an image of a store"
+      :unknown_version => "the image has a version that this program doesn't know"
+      :damaged => "the image is damaged"
+    }
+  }
+}
 
 // Where a tail starts: the number of a shared block, and an offset in it.
-pub type Place = disk.Place
+pub data Place { block: u32, offset: Size }
 
 // How a file is stored.
 // - `in_record`: it holds no block.
@@ -54,9 +67,6 @@ pub type Place = disk.Place
 pub type Form = in_record | in_blocks | packed(Place)
 
 pub data FileInfo { size: Size, is_open: Bool, form: Form, own_blocks: Size }
-
-// The space that a store uses, beside what plain rounding would use. It can be printed.
-pub type Report = report.Report
 
 // Refers to a file. Once the file is removed, its id never finds anything again. Nothing ties an id
 // to one store, so use it only with the store that it came from, and those loaded from its images.

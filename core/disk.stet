@@ -1,15 +1,11 @@
 // The blocks that hold files' bytes, and which of them are free. Memory is taken as each block is
 // first used, so a generous limit costs nothing.
 
-// An offset within a block has to fit in 16 bits.
-pub type BlockSize = Int where 1 <= it <= 1 << 16
+import ../tails { BlockCount, BlockSize, Place }
 
 // Blocks are numbered in 32 bits.
 pub const block_limit = 1 << 32
-pub type BlockCount = Int where 0 <= it <= block_limit
 pub type Block = u32
-
-pub data Place { block: Block, offset: Size }
 
 pub type Disk {
   pub readonly block_size: BlockSize,

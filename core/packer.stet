@@ -9,7 +9,8 @@
 part proofs/packer, proofs/gaps
 
 import bitset { BitSet }
-import ./disk { Block, BlockSize, Place }
+import ../tails { BlockSize, Place }
+import ./disk { Block }
 
 // A tail keeps its id and its place until it's removed.
 pub type PieceId = u32

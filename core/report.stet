@@ -1,5 +1,8 @@
 // Compares the space that a store uses with plain rounding, where each file takes whole blocks.
 
+part of tails
+
+// The space that a store uses, beside what plain rounding would use. It can be printed.
 // Neither side counts bookkeeping, such as a file's size or its list of blocks.
 pub data Report {
   block_size: Size,

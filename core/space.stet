@@ -2,7 +2,8 @@
 
 part proofs/space
 
-import ./disk { Block, BlockCount, BlockSize, Disk, Place }
+import ../tails { BlockCount, BlockSize, Place }
+import ./disk { Block, Disk }
 import ./packer { Packer, PieceId, nothing, room_goes_by_tails }
 
 // Says where one file's bytes are. They fill its own blocks in order, and the rest are in its

@@ -2,6 +2,7 @@
 
 import crc
 import streams
+import ../tails { ImageProblem }
 
 // Fields are gathered into pieces of about this size, since each may cost the caller a system call.
 const piece_size = 1 << 16
@@ -56,19 +57,6 @@ pub fn Writer.finish(take self) -> List<u8> {
   claim if @is_whole { result == @written }
 
   take @pending
-}
-
-// Why an image was refused.
-pub type ImageProblem = not_an_image | unknown_version | damaged
-
-ImageProblem is Shown {
-  fn text(self) -> Text {
-    match self {
-      :not_an_image => "this isn't an image of a store"
-      :unknown_version => "the image has a version that this program doesn't know"
-      :damaged => "the image is damaged"
-    }
-  }
 }
 
 // Each method calls `next` for as many pieces as it needs, unless the whole image was given at
