@@ -1,10 +1,7 @@
 # Notes
 
 ## Open questions about the spec
-- **May the limit be set below the blocks that are in use?** The ticket doesn't say. It's refused as
-  full, and the old limit stays, so remove or truncate files first. Otherwise the store's image would
-  carry a limit that its files might not fit in, and loading refuses that as damaged, which would
-  break rule 12. To let a folder be over its quota, images would need a new version.
+None.
 
 ## Rules that must always hold
 1. I read back exactly what I wrote, whatever forms my file has been through.
@@ -29,6 +26,7 @@
     refused.
 17. Cutting a file down never takes more blocks, and never alters or moves another file.
 18. Once it's closed, a tail that I cut has been given the smallest gap that it fits.
+19. A limit below the blocks in use is refused as full, and the old one stays.
 
 ## Other rules that a user would notice
 - A file that's larger than its record's room has its tail in a block, even if the tail alone would
