@@ -1,4 +1,5 @@
 # Reviews
+Items 6, 8, 9, 11 and 12 below have since been fixed, and item 4 is now NOTES.md's rule 19.
 
 ## 2027-01-06, of commit 7eda012
 **No bug was found.** This was tried, from a project that imports the package:
