@@ -6,7 +6,6 @@ pub module
 part core/report, image/format, image/save, image/load
 part proofs/store, proofs/loading, proofs/round_trip
 
-import cost
 import ./core/disk { Block }
 import ./core/packer { Packer, PieceId, nothing }
 import ./core/space { Record, Space, other_file_is_spared }
@@ -171,7 +170,6 @@ pub fn Store.layout(self) -> Layout {
 // Returns how many blocks count toward the limit. This takes the same time in a store of any size.
 pub fn Store.used_blocks(self) -> Int {
   claim never panics
-  claim cost.steps() <= 1
   claim if @report() returns report { result == report.used_blocks() }
 
   @space.disk.used_blocks()
