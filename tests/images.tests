@@ -228,6 +228,24 @@ test "an image loads the same however it's split" {
   expect store.files().all(file => loaded.info(file) == whole.info(file))
 }
 
+fn load_pieces(pieces: [List<u8>]) -> Store {
+  var calls = 0
+  Store.load_from(() => {
+    calls += 1
+    pieces.get(calls - 1)
+  })
+}
+
+test "only none ends the pieces, and an empty one doesn't" {
+  var store = Store.new()
+  file = store.add("seen")
+  image = store.save()
+
+  expect load_pieces([[], [], image, [], []]).read(file) == "seen"
+  expect load_pieces([[], []]) fails :not_an_image
+  expect load_pieces([image, [], [0]]) fails :damaged
+}
+
 test "a failure to read is passed back, even in place of the end" {
   image = version_1_image()
   for at_piece in 0..=image.size {

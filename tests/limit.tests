@@ -112,3 +112,33 @@ test "a block that an open file keeps counts against a new limit until it's clos
   store.set_max_blocks(0)
   expect store.read(file) == mail(1000)[..10]
 }
+
+test "saving and loading closes the gaps, so that a lower limit is accepted" {
+  var store = Store.new()
+  files = List.filled_by(4, _ => store.add(mail(2000)))
+  store.remove(files[1])
+  store.remove(files[3])
+  expect store.set_max_blocks(1) fails :full
+
+  var loaded = Store.load(store.save())
+  loaded.set_max_blocks(1)
+  expect loaded.report().used_bytes() == 4352
+}
+
+test "small files that grow can fill the limit while they're open" {
+  var store = Store.new(Layout { max_blocks: 10 })
+  files = List.filled_by(10, _ => store.add(mail(200)))
+  expect store.used_blocks() == 1
+
+  for file in files {
+    store.open(file)
+    store.append(file, "x")
+  }
+
+  expect store.used_blocks() == 10
+  expect store.add(mail(129)) fails :full
+
+  for file in files { store.close(file) }
+  expect store.used_blocks() == 1
+  expect store.add(mail(129)) succeeds
+}
