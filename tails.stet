@@ -3,97 +3,14 @@
 
 pub module
 
-part core/report, image/format, image/save, image/load
+part store/types, store/ids, store/report
+part image/format, image/save, image/load
 part proofs/store, proofs/loading, proofs/round_trip
 
 import ./core/disk { Block }
 import ./core/packer { Packer, PieceId, nothing }
 import ./core/space { Record, Space, other_file_is_spared }
 import ./core/stream { Reader, Writer, checksum_bytes, number_bytes, sealed }
-
-// Each public type is declared in this module, and core/ imports those that it needs. An alias of a
-// private module's type would do for Stet, but couldn't be passed on to another language.
-
-// From 1 to 65,536 bytes, since an offset within a block has to fit in 16 bits.
-pub type BlockSize = Int where 1 <= it <= 1 << 16
-
-// From 0 to 2^32.
-pub type BlockCount = Int where 0 <= it <= disk.block_limit
-
-// The shape of a store. Only `max_blocks` can change once it's made. Each file's record can hold up
-// to `record_capacity` bytes of contents, which has to be less than a block.
-pub data Layout {
-  block_size: BlockSize = 4096,
-  record_capacity: Size = 128,
-  max_blocks: BlockCount = disk.block_limit,
-} where record_capacity < block_size
-
-// Why a call was refused. A refused call changes nothing.
-pub type Problem = missing | not_open | already_open | past_end | full
-
-Problem is Shown {
-  fn text(self) -> Text {
-    match self {
-      :missing => "there's no such file"
-      :not_open => "the file isn't open"
-      :already_open => "the file is already open"
-      :past_end => "a file can't be truncated to more than its size"
-      :full => "the store is full: this needs more blocks than max_blocks allows"
-    }
-  }
-}
-
-// Why an image wasn't loaded.
-pub type ImageProblem = not_an_image | unknown_version | damaged
-
-ImageProblem is Shown {
-  fn text(self) -> Text {
-    match self {
-      :not_an_image => "this isn't an image of a store"
-      :unknown_version => "the image has a version that this program doesn't know"
-      :damaged => "the image is damaged"
-    }
-  }
-}
-
-// Where a tail starts: the number of a shared block, and an offset in it.
-pub data Place { block: u32, offset: Size }
-
-// How a file is stored.
-// - `in_record`: it holds no block.
-// - `in_blocks`: it has only blocks of its own. Unless it's open, they're all full.
-// - `packed`: it has any number of full blocks of its own, and a tail in a shared block.
-pub type Form = in_record | in_blocks | packed(Place)
-
-pub data FileInfo { size: Size, is_open: Bool, form: Form, own_blocks: Size }
-
-// Refers to a file. Once the file is removed, its id never finds anything again. Nothing ties an id
-// to one store, so use it only with the store that it came from, and those loaded from its images.
-pub type FileId { slot: Size, generation: Size }
-
-FileId is Equal
-
-// Returns the id as text, such as "12-0", which callers can save.
-pub fn FileId.text(self) -> Text {
-  claim result.size <= 40 and every byte in result.bytes { ' ' < byte <= '~' }
-
-  "{@slot}-{@generation}"
-}
-
-// Returns the id that has this text, or none if no id has it.
-pub fn FileId.from_text(text: Str) -> FileId? {
-  claim never panics
-  claim every file: FileId { (result == file) == (text == file.text()) }
-
-  (slot, generation) = text.cut('-')
-  file = FileId {
-    slot: try Size.of(try slot.to_int()),
-    generation: try Size.of(try (try generation).to_int()),
-  }
-
-  // A number has other spellings, such as "+1" and "01".
-  if file.text() == text { file } else { none }
-}
 
 type State = vacant | open | closed
 
@@ -466,52 +383,6 @@ pub fn Store.files(self) -> List<FileId> {
   }
 
   files
-}
-
-// Compares the space used with plain rounding. This looks at every file, so to check a quota, call
-// `used_blocks`.
-pub fn Store.report(self) -> Report {
-  spec files = @slots.filter(slot => slot.state is not :vacant)
-  spec rounded = @slots.sum(slot => slot.record.size.ceil_div(@space.disk.block_size))
-  spec used_bytes =
-    @space.disk.used_blocks() * @space.disk.block_size + files.size * @space.record_capacity
-
-  claim result.block_size == @space.disk.block_size
-  claim result.own_blocks + result.shared_blocks == @space.disk.used_blocks()
-  claim result.own_blocks == @slots.sum(slot => slot.record.blocks.size)
-  claim result.shared_blocks == @space.packer.shared.size()
-  claim result.files == files.size and result.record_bytes == result.files * @space.record_capacity
-  claim result.inline_files == files.count(slot => slot.record.is_inline())
-  claim result.packed_tails == files.count(slot => slot.record.tail is not none)
-  claim result.content_bytes == files.sum(slot => slot.record.size)
-  claim result.rounded_blocks == rounded
-
-  // These are the totals that a user compares.
-  claim result.used_blocks() == @space.disk.used_blocks() and result.used_bytes() == used_bytes
-  claim result.rounded_bytes() == rounded * @space.disk.block_size
-  claim result.saved_bytes() == rounded * @space.disk.block_size - used_bytes
-
-  block_size = @space.disk.block_size
-  shared_blocks = @space.packer.shared_blocks
-
-  // This asks the disk and not the files, so that a block which had been lost would show.
-  own_blocks = @space.disk.used_blocks() - shared_blocks
-
-  var totals = Report { block_size, own_blocks, shared_blocks }
-  for at, slot in @slots {
-    invariant totals.rounded_blocks
-      == @slots[..at].sum(each => each.record.size.ceil_div(block_size))
-
-    if slot.state is :vacant { continue }
-    totals.files += 1
-    totals.inline_files += Int(slot.record.is_inline())
-    totals.packed_tails += Int(slot.record.tail is not none)
-    totals.content_bytes += slot.record.size
-    totals.record_bytes += @space.record_capacity
-    totals.rounded_blocks += slot.record.size.ceil_div(block_size)
-  }
-
-  totals
 }
 
 // In any store, a block is in use just if some file has it to itself, or has its tail there. So a

@@ -29,7 +29,13 @@ fi
 
 # Every public type has to pass both ways to every language, including any that's added later.
 # Only Store and FileId may not, since their insides are private.
-types=$(sed -nE 's/^pub (type|data) ([A-Za-z]+).*/\2/p' "$package/tails.stet" | grep -vxE 'Store|FileId')
+types=$(
+  cd "$package"
+  parts=$(sed -n 's/^part //p' tails.stet | tr -d ,)
+  for file in tails $parts; do
+    sed -nE 's/^pub (type|data) ([A-Za-z]+).*/\2/p' "$file.stet"
+  done | grep -vxE 'Store|FileId'
+)
 {
   echo "import local/tails"
   for type in $types; do

@@ -31,6 +31,52 @@ pub fn Report.rounded_bytes(self) -> Int { @rounded_blocks * @block_size }
 // This is negative if the records' room costs more than packing saves.
 pub fn Report.saved_bytes(self) -> Int { @rounded_bytes() - @used_bytes() }
 
+// Compares the space used with plain rounding. This looks at every file, so to check a quota, call
+// `used_blocks`.
+pub fn Store.report(self) -> Report {
+  spec files = @slots.filter(slot => slot.state is not :vacant)
+  spec rounded = @slots.sum(slot => slot.record.size.ceil_div(@space.disk.block_size))
+  spec used_bytes =
+    @space.disk.used_blocks() * @space.disk.block_size + files.size * @space.record_capacity
+
+  claim result.block_size == @space.disk.block_size
+  claim result.own_blocks + result.shared_blocks == @space.disk.used_blocks()
+  claim result.own_blocks == @slots.sum(slot => slot.record.blocks.size)
+  claim result.shared_blocks == @space.packer.shared.size()
+  claim result.files == files.size and result.record_bytes == result.files * @space.record_capacity
+  claim result.inline_files == files.count(slot => slot.record.is_inline())
+  claim result.packed_tails == files.count(slot => slot.record.tail is not none)
+  claim result.content_bytes == files.sum(slot => slot.record.size)
+  claim result.rounded_blocks == rounded
+
+  // These are the totals that a user compares.
+  claim result.used_blocks() == @space.disk.used_blocks() and result.used_bytes() == used_bytes
+  claim result.rounded_bytes() == rounded * @space.disk.block_size
+  claim result.saved_bytes() == rounded * @space.disk.block_size - used_bytes
+
+  block_size = @space.disk.block_size
+  shared_blocks = @space.packer.shared_blocks
+
+  // This asks the disk and not the files, so that a block which had been lost would show.
+  own_blocks = @space.disk.used_blocks() - shared_blocks
+
+  var totals = Report { block_size, own_blocks, shared_blocks }
+  for at, slot in @slots {
+    invariant totals.rounded_blocks
+      == @slots[..at].sum(each => each.record.size.ceil_div(block_size))
+
+    if slot.state is :vacant { continue }
+    totals.files += 1
+    totals.inline_files += Int(slot.record.is_inline())
+    totals.packed_tails += Int(slot.record.tail is not none)
+    totals.content_bytes += slot.record.size
+    totals.record_bytes += @space.record_capacity
+    totals.rounded_blocks += slot.record.size.ceil_div(block_size)
+  }
+
+  totals
+}
+
 Report is Shown {
   fn text(self) -> Text {
     width = max(@used_bytes(), @rounded_bytes()).with_commas().size
