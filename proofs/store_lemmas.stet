@@ -1,7 +1,26 @@
-// Why a change to one file leaves the others alone. None of this is compiled.
+// Lemmas about which file holds which space. None of this is compiled.
 
 part of tails
 
+// In any store, a block is in use just if some file has it to itself, or has its tail there. So a
+// shared block is free as soon as its last tail has left, and no block is ever lost.
+pub proof fn block_is_used_just_if_a_file_holds_it(store: Store, block: Block) {
+  spec has_tail = any slot in store.slots {
+    slot.state is not :vacant
+      and slot.record.tail is some(tail)
+      and store.space.packer.block_of(tail) == block
+  }
+
+  spec has_owner = any slot in store.slots {
+    slot.state is not :vacant and slot.record.blocks.has(block)
+  }
+
+  claim store.space.disk.is_used(block) == (has_owner or has_tail)
+  claim store.space.packer.is_shared(block) == has_tail
+  claim not (has_owner and has_tail)
+}
+
+// A change to one file leaves the others alone, and loses no space.
 proof fn one_file_changed(space: Space, slots: [Slot], was: Space, earlier: [Slot], index: Int) {
   require 0 <= index < slots.size, slots.size == earlier.size
   require every i in 0..slots.size { i == index or identical(slots[i], earlier[i]) }

@@ -1,0 +1,102 @@
+// The terms that Store's claims, and those of its calls, are written in. None of this is compiled.
+
+part of tails
+
+// Whether the id refers to a file that's in this state.
+spec fn Store.is_in(self, file: FileId, state: State) -> Bool {
+  file.slot < @slots.size
+    and @slots[file.slot].generation == file.generation
+    and @slots[file.slot].state == state
+}
+
+// What `read` returns for a file, or nothing if there's no such file.
+pub spec fn Store.contents(self, file: FileId) -> [u8] {
+  if @has(file) { @space.contents(@slots[file.slot].record) } else { [] }
+}
+
+// Whether both have the same files, apart from one, with the same bytes in the same places.
+pub spec fn Store.leaves_others_alone(self, was: Store, changed: FileId) -> Bool {
+  (every file: FileId {
+    if file != changed { @has(file) == was.has(file) }
+  })
+    and every file: FileId {
+      if file != changed and was.has(file) { @keeps(was, file) }
+    }
+}
+
+spec fn Store.keeps(self, was: Store, file: FileId) -> Bool {
+  require was.has(file)
+
+  slot = was.slots[file.slot]
+  @has(file)
+    and identical(@slots[file.slot], slot)
+    and @contents(file) == was.contents(file)
+    and if slot.record.tail is some(tail) { @space.packer.starts_as_in(was.space.packer, tail) }
+}
+
+// Whether only the file in this slot has changed, along with the space that it holds.
+spec fn Store.changes_only(self, was: Store, index: Size) -> Bool {
+  index < @slots.size
+    and @slots.size == was.slots.size
+    and (every i in 0..@slots.size { i == index or identical(@slots[i], was.slots[i]) })
+    and @slots[index].generation == was.slots[index].generation
+    and @space.spares_others(was.space, @slots[index].record, was.slots[index].record)
+}
+
+spec fn Store.tail_of(self, file: FileId) -> PieceId? {
+  if @has(file) { @slots[file.slot].record.tail } else { none }
+}
+
+spec fn Store.has_cut_tail(self, file: FileId) -> Bool {
+  @has(file) and @slots[file.slot].record.is_tail_cut
+}
+
+pub spec fn Store.has_best_fit(self, file: FileId) -> Bool {
+  if @tail_of(file) is some(tail) { @space.packer.is_best_fit(tail) }
+}
+
+// Whether a file that had a tail, and still has one, has it in the same place.
+pub spec fn Store.keeps_tail_in_place(self, was: Store, file: FileId) -> Bool {
+  if was.tail_of(file) is some(tail) and @tail_of(file) is not none {
+    @tail_of(file) == tail and @space.packer.starts_as_in(was.space.packer, tail)
+  }
+}
+
+// Whether the id's slot has moved on to a later file.
+pub spec fn Store.has_expired(self, file: FileId) -> Bool {
+  file.slot < @slots.size and file.generation < @slots[file.slot].generation
+}
+
+spec fn Store.keeps_ids_expired(self, was: Store) -> Bool {
+  every file: FileId {
+    if was.has_expired(file) { @has_expired(file) }
+  }
+}
+
+// Whether a file could have `count` more bytes, without disturbing the others.
+spec fn Store.can_grow(self, file: FileId, count: Int) -> Bool {
+  require file.slot < @slots.size
+
+  record = @slots[file.slot].record
+  count == 0 or @space.has_room_for(record.size + count, record.blocks.size, record.tail)
+}
+
+spec fn each_has_its_own(space: Space, slots: [Slot]) -> Bool {
+  (every i in 0..slots.size { space.holds(slots[i].record) }) and every i in 0..slots.size {
+    every j in 0..slots.size { i == j or space.are_apart(slots[i].record, slots[j].record) }
+  }
+}
+
+spec fn nothing_is_lost(space: Space, slots: [Slot]) -> Bool {
+  space.own_blocks() == slots.sum(slot => slot.record.blocks.size)
+    and (every block: Block {
+      if space.is_own(block) {
+        any i in 0..slots.size { slots[i].record.blocks.has(block) }
+      }
+    })
+    and every id: PieceId {
+      if space.packer.is_tail(id) {
+        any i in 0..slots.size { slots[i].record.tail == id }
+      }
+    }
+}
