@@ -7,12 +7,13 @@ pub module
 
 part store/types, store/ids, store/report
 part image/format, image/save, image/load
-part proofs/store_terms, proofs/store_lemmas, proofs/loading, proofs/round_trip
+part proofs/store_terms, proofs/store_lemmas
+part proofs/image_terms, proofs/tight_packing, proofs/round_trip
 
 import ./core/disk { Block }
 import ./core/packer { Packer, PieceId, nothing }
 import ./core/space { Record, Space, other_file_is_spared }
-import ./core/stream { Reader, Writer, checksum_bytes, number_bytes, sealed }
+import ./image/stream { Reader, Writer, checksum_bytes, number_bytes, sealed }
 
 type State = vacant | open | closed
 

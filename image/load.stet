@@ -168,7 +168,7 @@ fn Store.with_slots(layout: Layout, saved: [SavedSlot]) -> Store {
   Store { space, slots, vacant }
 }
 
-// Fills and closes each of the store's files. proofs/loading.stet shows why that packs them
+// Fills and closes each of the store's files. proofs/tight_packing.stet shows why that packs them
 // tightly, and proofs/round_trip.stet why a saved store's files all fit.
 fn read_files<E>(edit store: Store, edit image: Reader, next: fn() -> List<u8>? fails E)
     fails E | ImageProblem {
@@ -300,45 +300,4 @@ fn read_contents<E>(
   }
 
   store.close(file) catch _ { fail ImageProblem.damaged }
-}
-
-// The claims above are written in these terms, and in those of format.stet and proofs/.
-
-// Whether every file is closed, and no two shared blocks' tails would all fit in one.
-pub spec fn Store.is_closed_and_tight(self) -> Bool {
-  (every slot in @slots { slot.state is not :open }) and @has_no_blocks_to_merge()
-}
-
-spec fn Store.has_no_blocks_to_merge(self) -> Bool {
-  every a: Block {
-    every b: Block {
-      if a != b and @space.packer.is_shared(a) and @space.packer.is_shared(b) {
-        @tail_bytes_in(a) + @tail_bytes_in(b) > @space.disk.block_size
-      }
-    }
-  }
-}
-
-// The total size of the files' tails in a block.
-spec fn Store.tail_bytes_in(self, block: Block) -> Int {
-  opaque
-
-  @slots.sum(slot => @tail_bytes_of(slot, block))
-}
-
-spec fn Store.tail_bytes_of(self, slot: Slot, block: Block) -> Int {
-  tail = slot.record.tail else return 0
-  if @space.packer.block_of(tail) == block { @space.packer.size_of(tail) } else { 0 }
-}
-
-// Whether this has the saved store's layout and files, in no more blocks, and the same ids have
-// expired in both.
-pub spec fn Store.is_copy_of(self, saved: Store) -> Bool {
-  @space.has_same_layout(saved.space)
-    and @space.disk.used_blocks() <= saved.space.disk.used_blocks()
-    and every file: FileId {
-      @has(file) == saved.has(file)
-        and @contents(file) == saved.contents(file)
-        and @has_expired(file) == saved.has_expired(file)
-    }
 }

@@ -7,31 +7,6 @@
 
 part of tails
 
-// A store that was saved, and the slots of its files in the image's order. `at` is a position in
-// that.
-spec data Original { store: Store, order: List<Size> }
-
-spec fn Original.is_valid(self) -> Bool {
-  opaque
-
-  @store.is_saving_order(@order)
-}
-
-spec fn Original.record(self, at: Int) -> Record {
-  require @lists_each_file(), 0 <= at < @order.size
-
-  @store.slots[@order[at]].record
-}
-
-spec fn Original.lists_each_file(self) -> Bool {
-  (every at in 0..@order.size { @store.has_file_in(@order[at]) })
-    and (every index: Size {
-      if @store.has_file_in(index) { @order.has(index) }
-    })
-    and @order.all_distinct(index => index)
-    and @order.size == @store.slots.count(slot => slot.state is not :vacant)
-}
-
 // The tail that a file had, or `nothing` if it had none or `at` is out of range.
 spec fn Original.tail(self, at: Int) -> PieceId {
   index = @order.get(at) else return nothing
@@ -238,30 +213,6 @@ proof fn filling_stays_within_blocks(store: Store, was: Store, original: Origina
   }
 }
 
-// Whether this has the original's layout and slots, and just the first `count` of its files.
-spec fn Store.has_loaded(self, original: Original, count: Int) -> Bool {
-  opaque
-
-  original.lists_each_file()
-    and 0 <= count <= original.order.size
-    and @has_slots_of(original.store)
-    and @is_within_blocks(original, count)
-    and (every at in count..original.order.size { @slots[original.order[at]].state is :open })
-    and every at in 0..count {
-      @space.contents(@slots[original.order[at]].record)
-        == original.store.space.contents(original.record(at))
-    }
-}
-
-spec fn Store.has_slots_of(self, saved: Store) -> Bool {
-  @space.has_same_layout(saved.space)
-    and @slots.size == saved.slots.size
-    and every i in 0..@slots.size {
-      @slots[i].generation == saved.slots[i].generation
-        and (@slots[i].state is :vacant) == (saved.slots[i].state is :vacant)
-    }
-}
-
 proof fn nothing_is_loaded_at_first(store: Store, original: Original) {
   require original.is_valid(), store.has_slots_of(original.store), store.is_blank()
   claim store.has_loaded(original, 0)
@@ -311,47 +262,6 @@ proof fn next_file_is_there(image: Reader, was: Reader, original: Original, at: 
 
   prove store.files_bytes(order)
     == store.files_bytes(order[..at + 1]) + store.files_bytes(order[at + 1..])
-}
-
-spec fn Store.has_layout(self, layout: Layout) -> Bool {
-  @space.disk.block_size == layout.block_size
-    and @space.record_capacity == layout.record_capacity
-    and @space.disk.max_blocks == layout.max_blocks
-}
-
-spec fn Store.is_blank(self) -> Bool {
-  (every slot in @slots { slot.state is not :closed and slot.record.is_empty() })
-    and @space.disk.used_blocks() == 0
-    and every id: PieceId { not @space.packer.is_tail(id) }
-}
-
-spec fn Header.describes(self, store: Store) -> Bool {
-  store.has_layout(@layout) and @slot_count == store.slots.size
-}
-
-spec fn SavedSlot.describes(self, slot: Slot) -> Bool {
-  @generation == slot.generation and @has_file == (slot.state is not :vacant)
-}
-
-spec fn describe(saved: [SavedSlot], slots: [Slot]) -> Bool {
-  saved.size == slots.size and every i in 0..saved.size { saved[i].describes(slots[i]) }
-}
-
-// Whether the store is ready for the original's files, and they come next in the image.
-spec fn Original.comes_next(self, store: Store, image: Reader) -> Bool {
-  @is_valid() and store.has_slots_of(@store) and image.is_at_part(@store.files_bytes(@order))
-}
-
-// The same for just one of them.
-spec fn Original.file_comes_next(self, at: Int, store: Store, image: Reader) -> Bool {
-  @is_valid()
-    and @lists_each_file()
-    and 0 <= at < @order.size
-    and store.has_loaded(self, at)
-    and store.slots.size == @store.slots.size
-    and store.slots[@order[at]].state is :open
-    and store.space.has_room_for(@record(at).size, 0, none)
-    and image.is_at(@store.file_bytes(@order[at]))
 }
 
 proof fn next_slot_is_there(image: Reader, was: Reader, at: Size) {

@@ -2,31 +2,6 @@
 
 part of tails
 
-spec fn Store.open_files_are_empty(self) -> Bool {
-  every slot in @slots {
-    if slot.state is :open { slot.record.is_empty() }
-  }
-}
-
-// Whether the only change is that an empty, open file has been given its bytes, and closed.
-spec fn Store.has_filled(self, was: Store, index: Size) -> Bool {
-  @changes_only(was, index)
-    and was.slots[index].state is :open
-    and was.slots[index].record.is_empty()
-    and @slots[index].state is :closed
-    and if @slots[index].record.tail is some(tail) { @space.packer.is_best_fit(tail) }
-}
-
-// Whether each shared block's free bytes are all at its end, and no two blocks could be merged.
-spec fn Store.is_tight(self) -> Bool {
-  @has_no_blocks_to_merge() and every id: PieceId {
-    if @space.packer.is_tail(id) {
-      @space.packer.offset_of(id) + @space.packer.size_of(id)
-        <= @tail_bytes_in(@space.packer.block_of(id))
-    }
-  }
-}
-
 // A tail only starts a block if it wouldn't fit in any other, and blocks never get emptier.
 proof fn filling_keeps_it_tight(store: Store, was: Store, index: Size) {
   require store.has_filled(was, index), was.is_tight()

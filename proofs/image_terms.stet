@@ -1,0 +1,159 @@
+// The terms that the claims on saving and loading are written in, beside image/format.stet's for an
+// image's bytes. None of this is compiled.
+
+part of tails
+
+// Whether this has the saved store's layout and files, in no more blocks, and the same ids have
+// expired in both.
+pub spec fn Store.is_copy_of(self, saved: Store) -> Bool {
+  @space.has_same_layout(saved.space)
+    and @space.disk.used_blocks() <= saved.space.disk.used_blocks()
+    and every file: FileId {
+      @has(file) == saved.has(file)
+        and @contents(file) == saved.contents(file)
+        and @has_expired(file) == saved.has_expired(file)
+    }
+}
+
+// Whether every file is closed, and no two shared blocks' tails would all fit in one.
+pub spec fn Store.is_closed_and_tight(self) -> Bool {
+  (every slot in @slots { slot.state is not :open }) and @has_no_blocks_to_merge()
+}
+
+spec fn Store.has_no_blocks_to_merge(self) -> Bool {
+  every a: Block {
+    every b: Block {
+      if a != b and @space.packer.is_shared(a) and @space.packer.is_shared(b) {
+        @tail_bytes_in(a) + @tail_bytes_in(b) > @space.disk.block_size
+      }
+    }
+  }
+}
+
+// The total size of the files' tails in a block.
+spec fn Store.tail_bytes_in(self, block: Block) -> Int {
+  opaque
+
+  @slots.sum(slot => @tail_bytes_of(slot, block))
+}
+
+spec fn Store.tail_bytes_of(self, slot: Slot, block: Block) -> Int {
+  tail = slot.record.tail else return 0
+  if @space.packer.block_of(tail) == block { @space.packer.size_of(tail) } else { 0 }
+}
+
+// Whether each shared block's free bytes are all at its end, and no two blocks could be merged.
+spec fn Store.is_tight(self) -> Bool {
+  @has_no_blocks_to_merge() and every id: PieceId {
+    if @space.packer.is_tail(id) {
+      @space.packer.offset_of(id) + @space.packer.size_of(id)
+        <= @tail_bytes_in(@space.packer.block_of(id))
+    }
+  }
+}
+
+spec fn Store.has_layout(self, layout: Layout) -> Bool {
+  @space.disk.block_size == layout.block_size
+    and @space.record_capacity == layout.record_capacity
+    and @space.disk.max_blocks == layout.max_blocks
+}
+
+spec fn Store.is_blank(self) -> Bool {
+  (every slot in @slots { slot.state is not :closed and slot.record.is_empty() })
+    and @space.disk.used_blocks() == 0
+    and every id: PieceId { not @space.packer.is_tail(id) }
+}
+
+spec fn Header.describes(self, store: Store) -> Bool {
+  store.has_layout(@layout) and @slot_count == store.slots.size
+}
+
+spec fn SavedSlot.describes(self, slot: Slot) -> Bool {
+  @generation == slot.generation and @has_file == (slot.state is not :vacant)
+}
+
+spec fn describe(saved: [SavedSlot], slots: [Slot]) -> Bool {
+  saved.size == slots.size and every i in 0..saved.size { saved[i].describes(slots[i]) }
+}
+
+spec fn Store.open_files_are_empty(self) -> Bool {
+  every slot in @slots {
+    if slot.state is :open { slot.record.is_empty() }
+  }
+}
+
+// Whether the only change is that an empty, open file has been given its bytes, and closed.
+spec fn Store.has_filled(self, was: Store, index: Size) -> Bool {
+  @changes_only(was, index)
+    and was.slots[index].state is :open
+    and was.slots[index].record.is_empty()
+    and @slots[index].state is :closed
+    and if @slots[index].record.tail is some(tail) { @space.packer.is_best_fit(tail) }
+}
+
+// A store that was saved, and the slots of its files in the image's order. `at` is a position in
+// that.
+spec data Original { store: Store, order: List<Size> }
+
+spec fn Original.is_valid(self) -> Bool {
+  opaque
+
+  @store.is_saving_order(@order)
+}
+
+spec fn Original.record(self, at: Int) -> Record {
+  require @lists_each_file(), 0 <= at < @order.size
+
+  @store.slots[@order[at]].record
+}
+
+spec fn Original.lists_each_file(self) -> Bool {
+  (every at in 0..@order.size { @store.has_file_in(@order[at]) })
+    and (every index: Size {
+      if @store.has_file_in(index) { @order.has(index) }
+    })
+    and @order.all_distinct(index => index)
+    and @order.size == @store.slots.count(slot => slot.state is not :vacant)
+}
+
+// Whether this has the original's layout and slots, and just the first `count` of its files.
+// round_trip.stet explains `is_within_blocks`.
+spec fn Store.has_loaded(self, original: Original, count: Int) -> Bool {
+  opaque
+
+  original.lists_each_file()
+    and 0 <= count <= original.order.size
+    and @has_slots_of(original.store)
+    and @is_within_blocks(original, count)
+    and (every at in count..original.order.size { @slots[original.order[at]].state is :open })
+    and every at in 0..count {
+      @space.contents(@slots[original.order[at]].record)
+        == original.store.space.contents(original.record(at))
+    }
+}
+
+spec fn Store.has_slots_of(self, saved: Store) -> Bool {
+  @space.has_same_layout(saved.space)
+    and @slots.size == saved.slots.size
+    and every i in 0..@slots.size {
+      @slots[i].generation == saved.slots[i].generation
+        and (@slots[i].state is :vacant) == (saved.slots[i].state is :vacant)
+    }
+}
+
+// Whether the store is ready for the original's files, and they come next in the image.
+spec fn Original.comes_next(self, store: Store, image: Reader) -> Bool {
+  @is_valid() and store.has_slots_of(@store) and image.is_at_part(@store.files_bytes(@order))
+}
+
+// The same for just one of them.
+spec fn Original.file_comes_next(self, at: Int, store: Store, image: Reader) -> Bool {
+  @is_valid()
+    and @lists_each_file()
+    and 0 <= at < @order.size
+    and store.has_loaded(self, at)
+    and store.slots.size == @store.slots.size
+    and store.slots[@order[at]].state is :open
+    and store.space.has_room_for(@record(at).size, 0, none)
+    and image.is_at(@store.file_bytes(@order[at]))
+}
