@@ -43,7 +43,7 @@ pub fn Disk.free_blocks(self) -> Int { @max_blocks - @used_blocks() }
 pub fn Disk.set_max_blocks(edit self, max_blocks: BlockCount) {
   proved require @used_blocks() <= max_blocks
   claim never panics
-  claim @max_blocks == max_blocks and @has_same_blocks(old self) and @has_same_bytes(old self)
+  claim @max_blocks == max_blocks and @has_same_blocks(old self) and @keeps_bytes_of(old self)
 
   @max_blocks = max_blocks
 }
@@ -57,7 +57,7 @@ pub fn Disk.allocate(edit self) -> Block {
     @is_used(block) == (block == result or (old self).is_used(block))
   }
 
-  claim @has_same_bytes(old self)
+  claim @keeps_bytes_of(old self)
 
   if @released.pop() is some(block) { return block }
   @bytes.grow_by(@block_size, 0)
@@ -74,7 +74,7 @@ pub fn Disk.release(edit self, block: Block) {
     @is_used(other) == (other != block and (old self).is_used(other))
   }
 
-  claim @has_same_bytes(old self)
+  claim @keeps_bytes_of(old self)
 
   @released.push(block)
 }
@@ -139,10 +139,10 @@ pub spec fn Disk.has_same_blocks(self, other: Disk) -> Bool {
   @touched == other.touched and @released == other.released
 }
 
-// Whether every block that `other` has touched is here too, and all blocks hold the same bytes.
-pub spec fn Disk.has_same_bytes(self, other: Disk) -> Bool {
-  @touched >= other.touched and every block: Block {
-    every at in 0..@block_size { @byte(block, at) == other.byte(block, at) }
+// Whether no block's bytes have changed, though more blocks may have been given their memory.
+pub spec fn Disk.keeps_bytes_of(self, was: Disk) -> Bool {
+  @touched >= was.touched and every block: Block {
+    every at in 0..@block_size { @byte(block, at) == was.byte(block, at) }
   }
 }
 

@@ -271,7 +271,7 @@ fn Space.reshape(edit self, edit record: Record, size: Size, ending: Ending) {
   claim if ending is :own_block { record.tail is none }
   claim @has_best_fit(record) and not record.is_tail_cut
   claim @disk.used_blocks() == (old self).used_blocks_after(old record, size, ending)
-  claim @disk.has_same_bytes(old @disk)
+  claim @disk.keeps_bytes_of(old @disk)
 
   @release_tail(edit record)
   tail_size = size % @disk.block_size
@@ -287,7 +287,7 @@ fn Space.add_blocks(edit self, edit record: Record, count: Int) {
   claim never panics
   claim @is_valid() and @owns(record) and @spares_others(old self, record, old record)
   claim record.blocks.size == count and (old record.blocks).is_prefix_of(record.blocks)
-  claim @disk.has_same_bytes(old @disk)
+  claim @disk.keeps_bytes_of(old @disk)
 
   while record.blocks.size < count { record.blocks.push(@disk.allocate()) }
   record.most_blocks = max(record.most_blocks, count)
@@ -300,7 +300,7 @@ fn Space.release_blocks(edit self, edit record: Record, count: Size) {
   claim @is_valid() and @owns(record) and @spares_others(old self, record, old record)
   claim record.blocks.size == min(count, old record.blocks.size)
     and record.blocks.is_prefix_of(old record.blocks)
-  claim @disk.has_same_bytes(old @disk)
+  claim @disk.keeps_bytes_of(old @disk)
 
   while record.blocks.size > count and record.blocks.pop() is some(block) {
     invariant @is_valid() and @owns(record) and @spares_others(old self, record, old record)
@@ -345,7 +345,7 @@ fn Space.place_tail(edit self, edit record: Record, size: Size) {
   claim @packer.shared_blocks
     == old @packer.shared_blocks + Int(not (old @packer).has_room(size, nothing))
   claim @has_best_fit(record)
-  claim @disk.has_same_bytes(old @disk)
+  claim @disk.keeps_bytes_of(old @disk)
 
   record.tail = @packer.add_to_best_gap(size) else {
     @packer.add_to_new_block(@disk.allocate(), size)
@@ -359,7 +359,7 @@ fn Space.release_tail(edit self, edit record: Record) {
   claim record.tail is none
   claim @packer.shared_blocks
     == old @packer.shared_blocks - Int((old self).frees_block(old record.tail))
-  claim @disk.has_same_bytes(old @disk)
+  claim @disk.keeps_bytes_of(old @disk)
 
   tail = record.tail.take() else return
   record.is_tail_cut = false
@@ -585,7 +585,7 @@ pub spec fn Space.is_other_tail(self, record: Record, id: PieceId) -> Bool {
   @packer.is_tail(id) and record.tail != id
 }
 
-// Whether every block and every record's room holds the same bytes in both.
+// Whether both have the same blocks and records' rooms in memory, with the same bytes in them.
 pub spec fn Space.has_same_bytes(self, other: Space) -> Bool {
   @disk.bytes == other.disk.bytes and @rooms == other.rooms
 }

@@ -221,8 +221,11 @@ fn read_files<E>(edit store: Store, edit image: Reader, next: fn() -> List<u8>? 
 
 fn read_file<E>(edit store: Store, edit image: Reader, next: fn() -> List<u8>? fails E)
     fails E | ImageProblem {
-  proved require store.open_files_are_empty() and store.is_tight()
-  claim if succeeds { store.open_files_are_empty() and store.is_tight() }
+  proved require store.open_files_are_empty() and store.is_tight_with_gaps_at_ends()
+  claim if succeeds {
+    store.open_files_are_empty() and store.is_tight_with_gaps_at_ends()
+  }
+
   claim if succeeds {
     store.slots.count(slot => slot.state is :open)
       == (old store.slots).count(slot => slot.state is :open) - 1

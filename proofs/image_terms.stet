@@ -15,12 +15,13 @@ pub spec fn Store.is_copy_of(self, saved: Store) -> Bool {
     }
 }
 
-// Whether every file is closed, and no two shared blocks' tails would all fit in one.
+// Every loaded store is like this.
 pub spec fn Store.is_closed_and_tight(self) -> Bool {
-  (every slot in @slots { slot.state is not :open }) and @has_no_blocks_to_merge()
+  (every slot in @slots { slot.state is not :open }) and @is_tight()
 }
 
-spec fn Store.has_no_blocks_to_merge(self) -> Bool {
+// Whether no two shared blocks' tails would all fit in one.
+spec fn Store.is_tight(self) -> Bool {
   every a: Block {
     every b: Block {
       if a != b and @space.packer.is_shared(a) and @space.packer.is_shared(b) {
@@ -42,9 +43,10 @@ spec fn Store.tail_bytes_of(self, slot: Slot, block: Block) -> Int {
   if @space.packer.block_of(tail) == block { @space.packer.size_of(tail) } else { 0 }
 }
 
-// Whether each shared block's free bytes are all at its end, and no two blocks could be merged.
-spec fn Store.is_tight(self) -> Bool {
-  @has_no_blocks_to_merge() and every id: PieceId {
+// Whether it's tight, and each shared block's free bytes are all at its end. The loader needs that
+// from one file to the next, to stay tight.
+spec fn Store.is_tight_with_gaps_at_ends(self) -> Bool {
+  @is_tight() and every id: PieceId {
     if @space.packer.is_tail(id) {
       @space.packer.offset_of(id) + @space.packer.size_of(id)
         <= @tail_bytes_in(@space.packer.block_of(id))

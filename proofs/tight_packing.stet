@@ -4,8 +4,8 @@ part of tails
 
 // A tail only starts a block if it wouldn't fit in any other, and blocks never get emptier.
 proof fn filling_keeps_it_tight(store: Store, was: Store, index: Size) {
-  require store.has_filled(was, index), was.is_tight()
-  claim store.is_tight()
+  require store.has_filled(was, index), was.is_tight_with_gaps_at_ends()
+  claim store.is_tight_with_gaps_at_ends()
 
   prove every block: Block {
     was.tail_bytes_in(block) >= 0
@@ -43,7 +43,7 @@ proof fn filling_adds_its_tail(store: Store, was: Store, index: Size, block: Blo
 }
 
 proof fn end_of_block_is_room(store: Store, block: Block, size: Int) {
-  require store.is_tight(), store.space.packer.is_shared(block), size > 0
+  require store.is_tight_with_gaps_at_ends(), store.space.packer.is_shared(block), size > 0
   claim if store.tail_bytes_in(block) + size <= store.space.disk.block_size {
     store.space.packer.has_room(size, nothing)
   }
