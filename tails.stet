@@ -68,9 +68,6 @@ pub type Store { space: Space, slots: List<Slot> = [], vacant: List<Size> = [] }
 pub fn Store.new(layout: Layout = Layout {}) -> Store {
   claim never panics
   claim every file: FileId { not result.has(file) }
-  claim result.space.disk.block_size == layout.block_size
-  claim result.space.disk.max_blocks == layout.max_blocks
-  claim result.space.record_capacity == layout.record_capacity
   claim result.layout() == layout
 
   Store { space: Space.new(layout.block_size, layout.record_capacity, layout.max_blocks) }

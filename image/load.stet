@@ -155,7 +155,7 @@ fn read_slot<E>(edit image: Reader, next: fn() -> List<u8>? fails E) -> SavedSlo
 
 // Makes a store with these slots. Their files are empty, and stay open until they've been loaded.
 fn Store.with_slots(layout: Layout, saved: [SavedSlot]) -> Store {
-  claim result.is_blank() and result.has_layout(layout) and describe(saved, result.slots)
+  claim result.is_blank() and result.layout() == layout and describe(saved, result.slots)
 
   var space = Space.new(layout.block_size, layout.record_capacity, layout.max_blocks)
   var slots = List<Slot>(), vacant = List<Size>()

@@ -54,12 +54,6 @@ spec fn Store.is_tight_with_gaps_at_ends(self) -> Bool {
   }
 }
 
-spec fn Store.has_layout(self, layout: Layout) -> Bool {
-  @space.disk.block_size == layout.block_size
-    and @space.record_capacity == layout.record_capacity
-    and @space.disk.max_blocks == layout.max_blocks
-}
-
 spec fn Store.is_blank(self) -> Bool {
   (every slot in @slots { slot.state is not :closed and slot.record.is_empty() })
     and @space.disk.used_blocks() == 0
@@ -67,7 +61,7 @@ spec fn Store.is_blank(self) -> Bool {
 }
 
 spec fn Header.describes(self, store: Store) -> Bool {
-  store.has_layout(@layout) and @slot_count == store.slots.size
+  @layout == store.layout() and @slot_count == store.slots.size
 }
 
 spec fn SavedSlot.describes(self, slot: Slot) -> Bool {
