@@ -12,13 +12,13 @@ part proofs/image_terms, proofs/tight_packing, proofs/round_trip
 
 import ./core/disk { Block }
 import ./core/packer { Packer, PieceId, nothing }
-import ./core/space { Record, Space, other_file_is_spared }
+import ./core/space { Body, Space, other_file_is_spared }
 import ./image/stream { Reader, Writer, checksum_bytes, number_bytes, sealed }
 
 type State = vacant | open | closed
 
 // A place for one file. The generation counts the files that have been removed from it.
-type Slot { generation: Size = 0, state: State, record: Record }
+type Slot { generation: Size = 0, state: State, body: Body }
 
 // No file has this generation. A slot that reaches it is never used again, so no id is given twice.
 const last_generation = 1 << 56
@@ -28,25 +28,25 @@ fn Slot.is_reusable(self) -> Bool { @state is :vacant and @generation < last_gen
 pub type Store { space: Space, slots: List<Slot> = [], vacant: List<Size> = [] }
   // A closed file that fits inside its record never holds a data block, or a part of one.
   claim every slot in @slots {
-    if slot.state is :closed and slot.record.size <= @space.record_capacity {
-      slot.record.blocks.size == 0 and slot.record.tail is none
+    if slot.state is :closed and slot.body.size <= @space.record_capacity {
+      slot.body.blocks.size == 0 and slot.body.tail is none
     }
   }
   // Any closed file has only full blocks to itself.
   claim every slot in @slots {
     if slot.state is :closed {
-      slot.record.blocks.size == slot.record.size / @space.disk.block_size
+      slot.body.blocks.size == slot.body.size / @space.disk.block_size
     }
   }
   // Only an open file has a cut tail that's still to be placed afresh.
-  claim every slot in @slots { slot.state is :open or not slot.record.is_tail_cut }
+  claim every slot in @slots { slot.state is :open or not slot.body.is_tail_cut }
   // Each file has just the space that it needs, and none of that is free or is another file's.
   claim @space.is_valid() and each_has_its_own(@space, @slots)
   // Each block or tail that's in use belongs to a file.
   claim nothing_is_lost(@space, @slots)
   // A removed file holds nothing.
   claim every slot in @slots {
-    if slot.state is :vacant { slot.record.size == 0 and slot.record.is_inline() }
+    if slot.state is :vacant { slot.body.size == 0 and slot.body.is_inline() }
   }
   claim every slot in @slots { slot.state is :vacant or slot.generation < last_generation }
   // The vacant list has just the reusable slots, and has none twice.
@@ -144,7 +144,7 @@ pub fn Store.add(edit self, contents: [u8]) -> FileId fails Problem {
   file = @create()
   spec created = self
   edit slot = @slots[file.slot]
-  if not @space.append(edit slot.record, contents, :shared_block) { panic("there was room") }
+  if not @space.append(edit slot.body, contents, :shared_block) { panic("there was room") }
   proof one_file_changed(@space, @slots, created.space, created.slots, file.slot)
   @close(file)
   file
@@ -192,7 +192,7 @@ pub fn Store.close(edit self, file: FileId) fails Problem {
   claim if succeeds { @changes_only(old self, file.slot) }
 
   edit slot = @slots[@find_open(file)]
-  @space.settle(edit slot.record)
+  @space.settle(edit slot.body)
   slot.state = :closed
   proof one_file_changed(@space, @slots, old @space, old @slots, file.slot)
 }
@@ -215,15 +215,15 @@ pub fn Store.append(edit self, file: FileId, bytes: [u8]) fails Problem {
 
   // A growing file is only packed if there aren't enough free blocks for it to have its own.
   claim if succeeds and not bytes.is_empty() and @tail_of(file) is not none {
-    record = (old @slots)[file.slot].record
-    not (old @space).has_blocks_for(record.size + bytes.size, record)
+    body = (old @slots)[file.slot].body
+    not (old @space).has_blocks_for(body.size + bytes.size, body)
   }
 
   claim @leaves_others_alone(old self, file)
   claim if succeeds { @changes_only(old self, file.slot) }
 
   edit slot = @slots[@find_open(file)]
-  if not @space.append(edit slot.record, bytes, :own_block) { fail :full }
+  if not @space.append(edit slot.body, bytes, :own_block) { fail :full }
   proof one_file_changed(@space, @slots, old @space, old @slots, file.slot)
 }
 
@@ -231,7 +231,7 @@ pub fn Store.append(edit self, file: FileId, bytes: [u8]) fails Problem {
 pub fn Store.truncate(edit self, file: FileId, size: Size) fails Problem {
   claim never panics except [Packer.new_piece]
   claim terminates
-  claim succeeds == ((old self).is_in(file, :open) and size <= old @slots[file.slot].record.size)
+  claim succeeds == ((old self).is_in(file, :open) and size <= old @slots[file.slot].body.size)
   claim (fails :missing) == not (old self).has(file)
   claim (fails :not_open) == (old self).is_in(file, :closed)
   claim (fails :past_end) == (fails and (old self).is_in(file, :open))
@@ -251,8 +251,8 @@ pub fn Store.truncate(edit self, file: FileId, size: Size) fails Problem {
   claim @space.disk.used_blocks() <= (old @space).disk.used_blocks()
 
   edit slot = @slots[@find_open(file)]
-  if size > slot.record.size { fail :past_end }
-  @space.truncate(edit slot.record, size)
+  if size > slot.body.size { fail :past_end }
+  @space.truncate(edit slot.body, size)
   proof one_file_changed(@space, @slots, old @space, old @slots, file.slot)
 }
 
@@ -267,7 +267,7 @@ pub fn Store.remove(edit self, file: FileId) fails Problem {
   claim @leaves_others_alone(old self, file)
 
   edit slot = @slots[@find(file)]
-  @space.truncate(edit slot.record, 0)
+  @space.truncate(edit slot.body, 0)
   slot.state = :vacant
   slot.generation += 1
   if slot.is_reusable() { @vacant.push(file.slot) }
@@ -280,13 +280,13 @@ pub fn Store.read(self, file: FileId) -> List<u8> fails Problem {
   claim terminates
   claim if @has(file) { succeeds and result == @contents(file) } else { fails :missing }
 
-  record = @slots[@find(file)].record
+  body = @slots[@find(file)].body
   var contents = List<u8>()
-  contents.reserve_exact(record.size)
-  while contents.size < record.size {
-    decreases record.size - contents.size
+  contents.reserve_exact(body.size)
+  while contents.size < body.size {
+    decreases body.size - contents.size
 
-    contents.extend(@space.run_at(record, contents.size))
+    contents.extend(@space.run_at(body, contents.size))
   }
 
   contents
@@ -308,15 +308,15 @@ pub fn Store.read_at(self, file: FileId, offset: Size, edit buffer: [u8]) -> Siz
     }
   }
 
-  record = @slots[@find(file)].record
+  body = @slots[@find(file)].body
   var done = 0
-  while done < buffer.size and offset + done < record.size {
+  while done < buffer.size and offset + done < body.size {
     // The start of the buffer has been filled, and the rest is untouched.
     invariant every i in 0..done { @contents(file).get(offset + i) == buffer[i] }
     invariant every i in done..buffer.size { buffer[i] == (old buffer)[i] }
     decreases buffer.size - done
 
-    run = @space.run_at(record, offset + done).first_items(buffer.size - done)
+    run = @space.run_at(body, offset + done).first_items(buffer.size - done)
     buffer[done..done + run.size].copy_from(run)
     done += run.size
   }
@@ -336,17 +336,17 @@ pub fn Store.info(self, file: FileId) -> FileInfo fails Problem {
     result.form is :in_record and result.own_blocks == 0
   }
 
-  claim if succeeds { result.own_blocks == @slots[file.slot].record.blocks.size }
+  claim if succeeds { result.own_blocks == @slots[file.slot].body.blocks.size }
 
   // The form accounts for all of the file's bytes, and gives the place where its tail really is.
   claim if succeeds {
     in_blocks = result.own_blocks * @space.disk.block_size
     match result.form {
-      :in_record => result.own_blocks == 0 and @slots[file.slot].record.tail is none
+      :in_record => result.own_blocks == 0 and @slots[file.slot].body.tail is none
       :in_blocks => 0 < result.size <= in_blocks
       :packed(place) => {
         result.size > in_blocks
-          and @slots[file.slot].record.tail is some(tail)
+          and @slots[file.slot].body.tail is some(tail)
           and place.block == @space.packer.block_of(tail)
           and place.offset == @space.packer.offset_of(tail)
       }
@@ -355,10 +355,10 @@ pub fn Store.info(self, file: FileId) -> FileInfo fails Problem {
 
   slot = @slots[@find(file)]
   FileInfo {
-    size: slot.record.size,
+    size: slot.body.size,
     is_open: slot.state is :open,
-    form: @form_of(slot.record),
-    own_blocks: slot.record.blocks.size,
+    form: @form_of(slot.body),
+    own_blocks: slot.body.blocks.size,
   }
 }
 
@@ -385,9 +385,9 @@ pub fn Store.files(self) -> List<FileId> {
   files
 }
 
-fn Store.form_of(self, record: Record) -> Form {
-  if record.tail is some(tail) { return :packed(@space.packer.place_of(tail)) }
-  if record.is_inline() { :in_record } else { :in_blocks }
+fn Store.form_of(self, body: Body) -> Form {
+  if body.tail is some(tail) { return :packed(@space.packer.place_of(tail)) }
+  if body.is_inline() { :in_record } else { :in_blocks }
 }
 
 // Returns the index of a file's slot.
@@ -405,6 +405,6 @@ fn Store.find_open(self, file: FileId) -> Size fails Problem {
 fn Store.add_slot(edit self) -> Size {
   proved require @vacant.is_empty()
 
-  @slots.push(Slot { state: :open, record: @space.new_record() })
+  @slots.push(Slot { state: :open, body: @space.new_body() })
   @slots.size - 1
 }

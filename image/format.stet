@@ -41,7 +41,7 @@ spec fn Store.files_bytes(self, order: [Size]) -> [u8] {
 
 spec fn Store.file_bytes(self, index: Size) -> List<u8> {
   slot = @slots.get(index) else return []
-  number_bytes(index) + number_bytes(slot.record.size) + @space.contents(slot.record)
+  number_bytes(index) + number_bytes(slot.body.size) + @space.contents(slot.body)
 }
 
 // Whether this lists each file's slot once, in the order of their tails.

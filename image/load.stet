@@ -161,7 +161,7 @@ fn Store.with_slots(layout: Layout, saved: [SavedSlot]) -> Store {
   var slots = List<Slot>(), vacant = List<Size>()
   for index, each in saved {
     state: State = if each.has_file { :open } else { :vacant }
-    slots.push(Slot { generation: each.generation, state, record: space.new_record() })
+    slots.push(Slot { generation: each.generation, state, body: space.new_body() })
     if slots[index].is_reusable() { vacant.push(index) }
   }
 

@@ -87,7 +87,7 @@ fn Store.tail_address(self, index: Size) -> Int {
   require index < @slots.size
   claim never panics
 
-  tail = @slots[index].record.tail else return -1
+  tail = @slots[index].body.tail else return -1
   place = @space.packer.place_of(tail)
   Int(place.block) * (1 << 16) + place.offset
 }
@@ -96,18 +96,18 @@ fn Store.write_file<E>(self, index: Size, edit image: Writer, write: fn([u8]) fa
   proved require index < @slots.size
   claim if succeeds { image.has_put(old image, @file_bytes(index)) }
 
-  record = @slots[index].record
+  body = @slots[index].body
   image.put_number(index)
-  image.put_number(record.size)
+  image.put_number(body.size)
   image.flush_if_full(write)
 
   spec before = image
   var done = 0
-  while done < record.size {
-    invariant done <= record.size and image.has_put(before, @space.contents(record)[..done])
-    decreases record.size - done
+  while done < body.size {
+    invariant done <= body.size and image.has_put(before, @space.contents(body)[..done])
+    decreases body.size - done
 
-    run = @space.run_at(record, done)
+    run = @space.run_at(body, done)
     image.put(run)
     image.flush_if_full(write)
     done += run.size

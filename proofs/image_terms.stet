@@ -39,7 +39,7 @@ spec fn Store.tail_bytes_in(self, block: Block) -> Int {
 }
 
 spec fn Store.tail_bytes_of(self, slot: Slot, block: Block) -> Int {
-  tail = slot.record.tail else return 0
+  tail = slot.body.tail else return 0
   if @space.packer.block_of(tail) == block { @space.packer.size_of(tail) } else { 0 }
 }
 
@@ -55,7 +55,7 @@ spec fn Store.is_tight_with_gaps_at_ends(self) -> Bool {
 }
 
 spec fn Store.is_blank(self) -> Bool {
-  (every slot in @slots { slot.state is not :closed and slot.record.is_empty() })
+  (every slot in @slots { slot.state is not :closed and slot.body.is_empty() })
     and @space.disk.used_blocks() == 0
     and every id: PieceId { not @space.packer.is_tail(id) }
 }
@@ -74,7 +74,7 @@ spec fn describe(saved: [SavedSlot], slots: [Slot]) -> Bool {
 
 spec fn Store.open_files_are_empty(self) -> Bool {
   every slot in @slots {
-    if slot.state is :open { slot.record.is_empty() }
+    if slot.state is :open { slot.body.is_empty() }
   }
 }
 
@@ -82,9 +82,9 @@ spec fn Store.open_files_are_empty(self) -> Bool {
 spec fn Store.has_filled(self, was: Store, index: Size) -> Bool {
   @changes_only(was, index)
     and was.slots[index].state is :open
-    and was.slots[index].record.is_empty()
+    and was.slots[index].body.is_empty()
     and @slots[index].state is :closed
-    and if @slots[index].record.tail is some(tail) { @space.packer.is_best_fit(tail) }
+    and if @slots[index].body.tail is some(tail) { @space.packer.is_best_fit(tail) }
 }
 
 // A store that was saved, and the slots of its files in the image's order. `at` is a position in
@@ -97,10 +97,10 @@ spec fn Original.is_valid(self) -> Bool {
   @store.is_saving_order(@order)
 }
 
-spec fn Original.record(self, at: Int) -> Record {
+spec fn Original.body(self, at: Int) -> Body {
   require @lists_each_file(), 0 <= at < @order.size
 
-  @store.slots[@order[at]].record
+  @store.slots[@order[at]].body
 }
 
 spec fn Original.lists_each_file(self) -> Bool {
@@ -123,8 +123,8 @@ spec fn Store.has_loaded(self, original: Original, count: Int) -> Bool {
     and @is_within_blocks(original, count)
     and (every at in count..original.order.size { @slots[original.order[at]].state is :open })
     and every at in 0..count {
-      @space.contents(@slots[original.order[at]].record)
-        == original.store.space.contents(original.record(at))
+      @space.contents(@slots[original.order[at]].body)
+        == original.store.space.contents(original.body(at))
     }
 }
 
@@ -150,6 +150,6 @@ spec fn Original.file_comes_next(self, at: Int, store: Store, image: Reader) -> 
     and store.has_loaded(self, at)
     and store.slots.size == @store.slots.size
     and store.slots[@order[at]].state is :open
-    and store.space.has_room_for(@record(at).size, 0, none)
+    and store.space.has_room_for(@body(at).size, 0, none)
     and image.is_at(@store.file_bytes(@order[at]))
 }

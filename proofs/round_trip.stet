@@ -11,7 +11,7 @@ part of tails
 spec fn Original.tail(self, at: Int) -> PieceId {
   index = @order.get(at) else return nothing
   slot = @store.slots.get(index) else return nothing
-  slot.record.tail else nothing
+  slot.body.tail else nothing
 }
 
 // Whether this file's tail was in the same block as the one before's.
@@ -31,7 +31,7 @@ spec fn Original.rest_of_block(self, at: Int) -> Int {
 }
 
 spec fn Store.own_blocks_of(self, index: Int) -> Int {
-  if @slots.get(index) is some(slot) { slot.record.blocks.size } else { 0 }
+  if @slots.get(index) is some(slot) { slot.body.blocks.size } else { 0 }
 }
 
 // How many blocks the first `count` files had a part of.
@@ -119,7 +119,7 @@ proof fn own_blocks_add_up(original: Original) {
   prove indexes.filter(index => store.has_file_in(index)).sum(index => store.own_blocks_of(index))
     == indexes.sum(index => store.own_blocks_of(index))
   prove indexes.sum(index => store.own_blocks_of(index))
-    == store.slots.sum(slot => slot.record.blocks.size)
+    == store.slots.sum(slot => slot.body.blocks.size)
 }
 
 proof fn each_block_is_started_once(original: Original) {
@@ -150,14 +150,14 @@ proof fn each_block_is_started_once(original: Original) {
 proof fn next_file_fits(store: Store, original: Original, at: Int) {
   require original.is_valid(), original.lists_each_file(), 0 <= at < original.order.size
   require store.space.has_same_layout(original.store.space), store.is_within_blocks(original, at)
-  claim store.space.has_room_for(original.record(at).size, 0, none)
+  claim store.space.has_room_for(original.body(at).size, 0, none)
 
   one_more_file_holds_its_blocks(original, at)
   blocks_held_are_in_use(original, at + 1)
   if original.continues_block(at) {
     packer.less_room_is_room(
       store.space.packer,
-      original.record(at).size % store.space.disk.block_size,
+      original.body(at).size % store.space.disk.block_size,
       original.rest_of_block(at),
     )
   }
@@ -169,19 +169,19 @@ proof fn filling_stays_within_blocks(store: Store, was: Store, original: Origina
   require original.is_valid(), original.lists_each_file(), 0 <= at < original.order.size
   require was.space.has_same_layout(original.store.space), was.is_within_blocks(original, at)
   require store.has_filled(was, original.order[at])
-  require store.slots[original.order[at]].record.size == original.record(at).size
+  require store.slots[original.order[at]].body.size == original.body(at).size
   claim store.is_within_blocks(original, at + 1)
 
-  record = store.slots[original.order[at]].record
-  saved = original.record(at)
+  body = store.slots[original.order[at]].body
+  saved = original.body(at)
   one_more_file_holds_its_blocks(original, at)
-  prove original.store.space.holds(saved) and store.space.holds(record)
-  prove record.blocks.size <= saved.blocks.size
+  prove original.store.space.holds(saved) and store.space.holds(body)
+  prove body.blocks.size <= saved.blocks.size
   if original.continues_block(at + 1) { tails_are_in_order(original, at, at + 1) }
-  if record.tail is some(tail) {
+  if body.tail is some(tail) {
     size = store.space.packer.size_of(tail)
     prove size == saved.size % store.space.disk.block_size
-    prove saved.tail is not none or record.blocks.size < saved.blocks.size
+    prove saved.tail is not none or body.blocks.size < saved.blocks.size
     packer.best_fit_goes_by_tails(store.space.packer, was.space.packer, tail)
     packer.shared_blocks_go_by_tails(store.space.packer, was.space.packer, tail)
     if original.continues_block(at) {
@@ -200,8 +200,8 @@ proof fn filling_stays_within_blocks(store: Store, was: Store, original: Origina
     space.own_blocks_are_still_room(
       store.space,
       was.space,
-      record,
-      was.slots[original.order[at]].record,
+      body,
+      was.slots[original.order[at]].body,
     )
     if original.continues_block(at + 1) {
       packer.less_room_is_room(
@@ -225,7 +225,7 @@ proof fn next_file_can_be_loaded(store: Store, original: Original, at: Int) {
   require original.is_valid(), store.has_loaded(original, at), at < original.order.size
   claim 0 <= at and original.lists_each_file() and store.slots.size == original.store.slots.size
   claim store.slots[original.order[at]].state is :open
-  claim store.space.has_room_for(original.record(at).size, 0, none)
+  claim store.space.has_room_for(original.body(at).size, 0, none)
 
   next_file_fits(store, original, at)
 }
@@ -233,8 +233,8 @@ proof fn next_file_can_be_loaded(store: Store, original: Original, at: Int) {
 proof fn one_more_file_is_loaded(store: Store, was: Store, original: Original, at: Int) {
   require original.is_valid(), original.lists_each_file(), 0 <= at < original.order.size
   require was.has_loaded(original, at), store.has_filled(was, original.order[at])
-  require store.space.contents(store.slots[original.order[at]].record)
-    == original.store.space.contents(original.record(at))
+  require store.space.contents(store.slots[original.order[at]].body)
+    == original.store.space.contents(original.body(at))
   claim store.has_loaded(original, at + 1)
 
   filling_stays_within_blocks(store, was, original, at)
@@ -283,13 +283,13 @@ proof fn next_slot_is_there(image: Reader, was: Reader, at: Size) {
 proof fn next_block_fits(store: Store, was: Store, file: FileId, size: Size, left: Int) {
   spec block_size = store.space.disk.block_size
 
-  require store.changes_only(was, file.slot), was.slots[file.slot].record.is_empty()
+  require store.changes_only(was, file.slot), was.slots[file.slot].body.is_empty()
   require was.space.has_room_for(size, 0, none), 0 < left <= size, (size - left) % block_size == 0
-  require store.slots[file.slot].record.size == size - left
+  require store.slots[file.slot].body.size == size - left
 
   claim store.can_grow(file, min(left, block_size))
 
-  record = store.slots[file.slot].record
-  prove store.space.holds(record)
-  space.own_blocks_are_still_room(store.space, was.space, record, was.slots[file.slot].record)
+  body = store.slots[file.slot].body
+  prove store.space.holds(body)
+  space.own_blocks_are_still_room(store.space, was.space, body, was.slots[file.slot].body)
 }

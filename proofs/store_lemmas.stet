@@ -7,12 +7,12 @@ part of tails
 pub proof fn block_is_used_just_if_a_file_holds_it(store: Store, block: Block) {
   spec has_tail = any slot in store.slots {
     slot.state is not :vacant
-      and slot.record.tail is some(tail)
+      and slot.body.tail is some(tail)
       and store.space.packer.block_of(tail) == block
   }
 
   spec has_owner = any slot in store.slots {
-    slot.state is not :vacant and slot.record.blocks.has(block)
+    slot.state is not :vacant and slot.body.blocks.has(block)
   }
 
   claim store.space.disk.is_used(block) == (has_owner or has_tail)
@@ -25,16 +25,16 @@ proof fn one_file_changed(space: Space, slots: [Slot], was: Space, earlier: [Slo
   require 0 <= index < slots.size, slots.size == earlier.size
   require every i in 0..slots.size { i == index or identical(slots[i], earlier[i]) }
   require was.is_valid(), each_has_its_own(was, earlier), nothing_is_lost(was, earlier)
-  require space.holds(slots[index].record),
-    space.spares_others(was, slots[index].record, earlier[index].record)
+  require space.holds(slots[index].body),
+    space.spares_others(was, slots[index].body, earlier[index].body)
   claim each_has_its_own(space, slots)
   claim nothing_is_lost(space, slots)
   claim every i in 0..slots.size {
     if i != index {
-      space.contents(slots[i].record) == was.contents(earlier[i].record)
+      space.contents(slots[i].body) == was.contents(earlier[i].body)
     }
   } by {
-    other_file_is_spared(space, was, slots[index].record, earlier[index].record, earlier[i].record)
+    other_file_is_spared(space, was, slots[index].body, earlier[index].body, earlier[i].body)
   }
 
   prove identical(slots, earlier.with_item_at(index, slots[index]))

@@ -11,7 +11,7 @@ spec fn Store.is_in(self, file: FileId, state: State) -> Bool {
 
 // What `read` returns for a file, or nothing if there's no such file.
 pub spec fn Store.contents(self, file: FileId) -> [u8] {
-  if @has(file) { @space.contents(@slots[file.slot].record) } else { [] }
+  if @has(file) { @space.contents(@slots[file.slot].body) } else { [] }
 }
 
 // Whether both have the same files, apart from one, with the same bytes in the same places.
@@ -31,7 +31,7 @@ spec fn Store.keeps(self, was: Store, file: FileId) -> Bool {
   @has(file)
     and identical(@slots[file.slot], slot)
     and @contents(file) == was.contents(file)
-    and if slot.record.tail is some(tail) { @space.packer.starts_as_in(was.space.packer, tail) }
+    and if slot.body.tail is some(tail) { @space.packer.starts_as_in(was.space.packer, tail) }
 }
 
 // Whether only the file in this slot has changed, along with the space that it holds.
@@ -40,15 +40,15 @@ spec fn Store.changes_only(self, was: Store, index: Size) -> Bool {
     and @slots.size == was.slots.size
     and (every i in 0..@slots.size { i == index or identical(@slots[i], was.slots[i]) })
     and @slots[index].generation == was.slots[index].generation
-    and @space.spares_others(was.space, @slots[index].record, was.slots[index].record)
+    and @space.spares_others(was.space, @slots[index].body, was.slots[index].body)
 }
 
 spec fn Store.tail_of(self, file: FileId) -> PieceId? {
-  if @has(file) { @slots[file.slot].record.tail } else { none }
+  if @has(file) { @slots[file.slot].body.tail } else { none }
 }
 
 spec fn Store.has_cut_tail(self, file: FileId) -> Bool {
-  @has(file) and @slots[file.slot].record.is_tail_cut
+  @has(file) and @slots[file.slot].body.is_tail_cut
 }
 
 pub spec fn Store.has_best_fit(self, file: FileId) -> Bool {
@@ -77,26 +77,26 @@ spec fn Store.keeps_ids_expired(self, was: Store) -> Bool {
 spec fn Store.can_grow(self, file: FileId, count: Int) -> Bool {
   require file.slot < @slots.size
 
-  record = @slots[file.slot].record
-  count == 0 or @space.has_room_for(record.size + count, record.blocks.size, record.tail)
+  body = @slots[file.slot].body
+  count == 0 or @space.has_room_for(body.size + count, body.blocks.size, body.tail)
 }
 
 spec fn each_has_its_own(space: Space, slots: [Slot]) -> Bool {
-  (every i in 0..slots.size { space.holds(slots[i].record) }) and every i in 0..slots.size {
-    every j in 0..slots.size { i == j or space.are_apart(slots[i].record, slots[j].record) }
+  (every i in 0..slots.size { space.holds(slots[i].body) }) and every i in 0..slots.size {
+    every j in 0..slots.size { i == j or space.are_apart(slots[i].body, slots[j].body) }
   }
 }
 
 spec fn nothing_is_lost(space: Space, slots: [Slot]) -> Bool {
-  space.own_blocks() == slots.sum(slot => slot.record.blocks.size)
+  space.own_blocks() == slots.sum(slot => slot.body.blocks.size)
     and (every block: Block {
       if space.is_own(block) {
-        any i in 0..slots.size { slots[i].record.blocks.has(block) }
+        any i in 0..slots.size { slots[i].body.blocks.has(block) }
       }
     })
     and every id: PieceId {
       if space.packer.is_tail(id) {
-        any i in 0..slots.size { slots[i].record.tail == id }
+        any i in 0..slots.size { slots[i].body.tail == id }
       }
     }
 }

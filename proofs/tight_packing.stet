@@ -15,7 +15,7 @@ proof fn filling_keeps_it_tight(store: Store, was: Store, index: Size) {
     filling_adds_its_tail(store, was, index, block)
   }
 
-  if store.slots[index].record.tail is some(tail) {
+  if store.slots[index].body.tail is some(tail) {
     size = store.space.packer.size_of(tail)
     packer.best_fit_goes_by_tails(store.space.packer, was.space.packer, tail)
     prove every block: Block {

@@ -2,31 +2,31 @@
 
 part of space
 
-// How many bytes a record's blocks and tail have room for.
-spec fn Space.capacity_of(self, record: Record) -> Int {
-  record.blocks.size * @disk.block_size
-    + if record.tail is some(tail) { @packer.size_of(tail) } else { 0 }
+// How many bytes a body's blocks and tail have room for.
+spec fn Space.capacity_of(self, body: Body) -> Int {
+  body.blocks.size * @disk.block_size
+    + if body.tail is some(tail) { @packer.size_of(tail) } else { 0 }
 }
 
 // How many blocks would be in use if a file had `size` bytes, and ended in this way.
-spec fn Space.used_blocks_after(self, record: Record, size: Int, ending: Ending) -> Int {
+spec fn Space.used_blocks_after(self, body: Body, size: Int, ending: Ending) -> Int {
   tail_size = size % @disk.block_size
-  takes_gap = ending is :shared_block and @packer.has_room(tail_size, record.tail else nothing)
-  held_by_others = @disk.used_blocks() - record.blocks.size - Int(@frees_block(record.tail))
+  takes_gap = ending is :shared_block and @packer.has_room(tail_size, body.tail else nothing)
+  held_by_others = @disk.used_blocks() - body.blocks.size - Int(@frees_block(body.tail))
   held_by_others + size / @disk.block_size + Int(tail_size > 0 and not takes_gap)
 }
 
 // Whether there are enough free blocks for that.
-spec fn Space.can_end(self, record: Record, size: Int, ending: Ending) -> Bool {
-  @used_blocks_after(record, size, ending) <= @disk.max_blocks
+spec fn Space.can_end(self, body: Body, size: Int, ending: Ending) -> Bool {
+  @used_blocks_after(body, size, ending) <= @disk.max_blocks
 }
 
 // A file has no block twice, so its size is far from overflowing.
-proof fn size_is_bounded(space: Space, record: Record, size: Int) {
-  require size >= 0, space.owns(record), space.is_shaped_for(record, size)
+proof fn size_is_bounded(space: Space, body: Body, size: Int) {
+  require size >= 0, space.owns(body), space.is_shaped_for(body, size)
   claim size < 1 << 49
 
-  pigeonhole_in_range(record.blocks, block => Int(block), 0, disk.block_limit)
+  pigeonhole_in_range(body.blocks, block => Int(block), 0, disk.block_limit)
 }
 
 // An earlier byte is in an earlier block, or earlier in the same one.
@@ -42,21 +42,21 @@ proof fn offsets_are_in_order(end: Int, block_size: Int) {
 pub proof fn other_file_is_spared(
   space: Space,
   was: Space,
-  record: Record,
-  earlier: Record,
-  other: Record,
+  body: Body,
+  earlier: Body,
+  other: Body,
 ) {
   require was.is_valid(), was.holds(other), was.are_apart(other, earlier)
-  require space.spares_others(was, record, earlier)
-  claim space.holds(other) and space.are_apart(other, record) and space.are_apart(record, other)
+  require space.spares_others(was, body, earlier)
+  claim space.holds(other) and space.are_apart(other, body) and space.are_apart(body, other)
   claim space.contents(other) == was.contents(other)
 }
 
 // Blocks that a file has already taken still count as room for it.
-pub proof fn own_blocks_are_still_room(space: Space, was: Space, record: Record, earlier: Record) {
-  require space.is_valid(), was.is_valid(), space.spares_others(was, record, earlier)
-  require earlier.is_empty(), record.tail is none
-  claim space.disk.used_blocks() == was.disk.used_blocks() + record.blocks.size
+pub proof fn own_blocks_are_still_room(space: Space, was: Space, body: Body, earlier: Body) {
+  require space.is_valid(), was.is_valid(), space.spares_others(was, body, earlier)
+  require earlier.is_empty(), body.tail is none
+  claim space.disk.used_blocks() == was.disk.used_blocks() + body.blocks.size
   claim every size: Int {
     space.packer.has_room(size, nothing) == was.packer.has_room(size, nothing)
   } by {
