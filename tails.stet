@@ -17,52 +17,55 @@ import ./image/stream { Reader, Writer, checksum_bytes, number_bytes, sealed }
 
 type State = vacant | open | closed
 
-// A place for one file. The generation counts the files that have been removed from it.
-type Slot { generation: Size = 0, state: State, body: Body }
+// A place for one file, which is reused once that's removed. The generation counts the files that
+// have been removed from it.
+type Record { generation: Size = 0, state: State, body: Body }
 
-// No file has this generation. A slot that reaches it is never used again, so no id is given twice.
+// No file has this generation. A record that reaches it is never reused, so no id is given twice.
 const last_generation = 1 << 56
 
-fn Slot.is_reusable(self) -> Bool { @state is :vacant and @generation < last_generation }
+fn Record.is_reusable(self) -> Bool { @state is :vacant and @generation < last_generation }
 
-pub type Store { space: Space, slots: List<Slot> = [], vacant: List<Size> = [] }
+pub type Store { space: Space, records: List<Record> = [], vacant: List<Size> = [] }
   // A closed file that fits inside its record never holds a data block, or a part of one.
-  claim every slot in @slots {
-    if slot.state is :closed and slot.body.size <= @space.record_capacity {
-      slot.body.blocks.size == 0 and slot.body.tail is none
+  claim every record in @records {
+    if record.state is :closed and record.body.size <= @space.record_capacity {
+      record.body.blocks.size == 0 and record.body.tail is none
     }
   }
   // Any closed file has only full blocks to itself.
-  claim every slot in @slots {
-    if slot.state is :closed {
-      slot.body.blocks.size == slot.body.size / @space.disk.block_size
+  claim every record in @records {
+    if record.state is :closed {
+      record.body.blocks.size == record.body.size / @space.disk.block_size
     }
   }
   // Only an open file has a cut tail that's still to be placed afresh.
-  claim every slot in @slots { slot.state is :open or not slot.body.is_tail_cut }
+  claim every record in @records { record.state is :open or not record.body.is_tail_cut }
   // Each file has just the space that it needs, and none of that is free or is another file's.
-  claim @space.is_valid() and each_has_its_own(@space, @slots)
+  claim @space.is_valid() and each_has_its_own(@space, @records)
   // Each block or tail that's in use belongs to a file.
-  claim nothing_is_lost(@space, @slots)
+  claim nothing_is_lost(@space, @records)
   // A removed file holds nothing.
-  claim every slot in @slots {
-    if slot.state is :vacant { slot.body.size == 0 and slot.body.is_inline() }
+  claim every record in @records {
+    if record.state is :vacant { record.body.size == 0 and record.body.is_inline() }
   }
-  claim every slot in @slots { slot.state is :vacant or slot.generation < last_generation }
-  // The vacant list has just the reusable slots, and has none twice.
-  claim every index, slot in @slots {
-    if slot.is_reusable() { @vacant.has(index) }
+  claim every record in @records {
+    record.state is :vacant or record.generation < last_generation
   }
-  claim every index in @vacant { index < @slots.size and @slots[index].is_reusable() }
+  // The vacant list has just the reusable records, and has none twice.
+  claim every index, record in @records {
+    if record.is_reusable() { @vacant.has(index) }
+  }
+  claim every index in @vacant { index < @records.size and @records[index].is_reusable() }
   claim every i in 0..@vacant.size {
     every j in 0..i { @vacant[i] != @vacant[j] }
   }
   claim every method { @keeps_ids_expired(old self) }
   claim every method except [set_max_blocks] { @space.has_same_layout(old @space) }
   // A new record, with its room, is only made when no other can be reused.
-  claim @space.room_bytes() == @slots.size * @space.record_capacity
+  claim @space.room_bytes() == @records.size * @space.record_capacity
   claim every method {
-    @slots.size <= old @slots.size + Int((old @slots).all(slot => not slot.is_reusable()))
+    @records.size <= old @records.size + Int((old @records).all(record => not record.is_reusable()))
   }
 
 pub fn Store.new(layout: Layout = Layout {}) -> Store {
@@ -106,7 +109,7 @@ pub fn Store.set_max_blocks(edit self, max_blocks: BlockCount) fails Problem {
     if (old self).has(file) { @keeps(old self, file) } else { not @has(file) }
   }
 
-  claim identical(@slots, old @slots) and identical(@space.packer, old @space.packer)
+  claim identical(@records, old @records) and identical(@space.packer, old @space.packer)
   claim @space.disk.has_same_blocks(old @space.disk) and @space.has_same_bytes(old @space)
 
   if max_blocks < @space.disk.used_blocks() { fail :full }
@@ -120,9 +123,9 @@ pub fn Store.create(edit self) -> FileId {
   claim @leaves_others_alone(old self, result)
   claim identical(@space.disk, old @space.disk) and identical(@space.packer, old @space.packer)
 
-  index = @vacant.pop() else { @add_slot() }
-  @slots[index].state = :open
-  FileId { slot: index, generation: @slots[index].generation }
+  index = @vacant.pop() else { @add_record() }
+  @records[index].state = :open
+  FileId { record: index, generation: @records[index].generation }
 }
 
 // Stores a whole file, which is closed. That's quicker than creating, appending and closing, since
@@ -143,9 +146,9 @@ pub fn Store.add(edit self, contents: [u8]) -> FileId fails Problem {
 
   file = @create()
   spec created = self
-  edit slot = @slots[file.slot]
-  if not @space.append(edit slot.body, contents, :shared_block) { panic("there was room") }
-  proof one_file_changed(@space, @slots, created.space, created.slots, file.slot)
+  edit record = @records[file.record]
+  if not @space.append(edit record.body, contents, :shared_block) { panic("there was room") }
+  proof one_file_changed(@space, @records, created.space, created.records, file.record)
   @close(file)
   file
 }
@@ -162,9 +165,9 @@ pub fn Store.open(edit self, file: FileId) fails Problem {
   claim @tail_of(file) == (old self).tail_of(file)
   claim if succeeds { not @has_cut_tail(file) }
 
-  edit slot = @slots[@find(file)]
-  if slot.state is :open { fail :already_open }
-  slot.state = :open
+  edit record = @records[@find(file)]
+  if record.state is :open { fail :already_open }
+  record.state = :open
 }
 
 // Closes a file, and puts it in its smallest form. If its packed tail was cut shorter, that moves
@@ -189,12 +192,12 @@ pub fn Store.close(edit self, file: FileId) fails Problem {
   // A tail that this packs gets the best fit, and one that already had it still has.
   claim if (old self).tail_of(file) is none or (old self).has_best_fit(file) { @has_best_fit(file) }
   claim @space.disk.used_blocks() <= (old @space).disk.used_blocks()
-  claim if succeeds { @changes_only(old self, file.slot) }
+  claim if succeeds { @changes_only(old self, file.record) }
 
-  edit slot = @slots[@find_open(file)]
-  @space.settle(edit slot.body)
-  slot.state = :closed
-  proof one_file_changed(@space, @slots, old @space, old @slots, file.slot)
+  edit record = @records[@find_open(file)]
+  @space.settle(edit record.body)
+  record.state = :closed
+  proof one_file_changed(@space, @records, old @space, old @records, file.record)
 }
 
 // Adds all of the bytes to the end of an open file, or none of them if the store is too full.
@@ -215,23 +218,23 @@ pub fn Store.append(edit self, file: FileId, bytes: [u8]) fails Problem {
 
   // A growing file is only packed if there aren't enough free blocks for it to have its own.
   claim if succeeds and not bytes.is_empty() and @tail_of(file) is not none {
-    body = (old @slots)[file.slot].body
+    body = (old @records)[file.record].body
     not (old @space).has_blocks_for(body.size + bytes.size, body)
   }
 
   claim @leaves_others_alone(old self, file)
-  claim if succeeds { @changes_only(old self, file.slot) }
+  claim if succeeds { @changes_only(old self, file.record) }
 
-  edit slot = @slots[@find_open(file)]
-  if not @space.append(edit slot.body, bytes, :own_block) { fail :full }
-  proof one_file_changed(@space, @slots, old @space, old @slots, file.slot)
+  edit record = @records[@find_open(file)]
+  if not @space.append(edit record.body, bytes, :own_block) { fail :full }
+  proof one_file_changed(@space, @records, old @space, old @records, file.record)
 }
 
 // Keeps the first `size` bytes of an open file. This works even if the store is full.
 pub fn Store.truncate(edit self, file: FileId, size: Size) fails Problem {
   claim never panics except [Packer.new_piece]
   claim terminates
-  claim succeeds == ((old self).is_in(file, :open) and size <= old @slots[file.slot].body.size)
+  claim succeeds == ((old self).is_in(file, :open) and size <= old @records[file.record].body.size)
   claim (fails :missing) == not (old self).has(file)
   claim (fails :not_open) == (old self).is_in(file, :closed)
   claim (fails :past_end) == (fails and (old self).is_in(file, :open))
@@ -250,10 +253,10 @@ pub fn Store.truncate(edit self, file: FileId, size: Size) fails Problem {
 
   claim @space.disk.used_blocks() <= (old @space).disk.used_blocks()
 
-  edit slot = @slots[@find_open(file)]
-  if size > slot.body.size { fail :past_end }
-  @space.truncate(edit slot.body, size)
-  proof one_file_changed(@space, @slots, old @space, old @slots, file.slot)
+  edit record = @records[@find_open(file)]
+  if size > record.body.size { fail :past_end }
+  @space.truncate(edit record.body, size)
+  proof one_file_changed(@space, @records, old @space, old @records, file.record)
 }
 
 // Removes a file, open or closed, and frees its space.
@@ -266,12 +269,12 @@ pub fn Store.remove(edit self, file: FileId) fails Problem {
   claim if succeeds { @has_expired(file) }
   claim @leaves_others_alone(old self, file)
 
-  edit slot = @slots[@find(file)]
-  @space.truncate(edit slot.body, 0)
-  slot.state = :vacant
-  slot.generation += 1
-  if slot.is_reusable() { @vacant.push(file.slot) }
-  proof one_file_changed(@space, @slots, old @space, old @slots, file.slot)
+  edit record = @records[@find(file)]
+  @space.truncate(edit record.body, 0)
+  record.state = :vacant
+  record.generation += 1
+  if record.is_reusable() { @vacant.push(file.record) }
+  proof one_file_changed(@space, @records, old @space, old @records, file.record)
 }
 
 // Returns a copy of a whole file.
@@ -280,7 +283,7 @@ pub fn Store.read(self, file: FileId) -> List<u8> fails Problem {
   claim terminates
   claim if @has(file) { succeeds and result == @contents(file) } else { fails :missing }
 
-  body = @slots[@find(file)].body
+  body = @records[@find(file)].body
   var contents = List<u8>()
   contents.reserve_exact(body.size)
   while contents.size < body.size {
@@ -308,7 +311,7 @@ pub fn Store.read_at(self, file: FileId, offset: Size, edit buffer: [u8]) -> Siz
     }
   }
 
-  body = @slots[@find(file)].body
+  body = @records[@find(file)].body
   var done = 0
   while done < buffer.size and offset + done < body.size {
     // The start of the buffer has been filled, and the rest is untouched.
@@ -336,37 +339,37 @@ pub fn Store.info(self, file: FileId) -> FileInfo fails Problem {
     result.form is :in_record and result.own_blocks == 0
   }
 
-  claim if succeeds { result.own_blocks == @slots[file.slot].body.blocks.size }
+  claim if succeeds { result.own_blocks == @records[file.record].body.blocks.size }
 
   // The form accounts for all of the file's bytes, and gives the place where its tail really is.
   claim if succeeds {
     in_blocks = result.own_blocks * @space.disk.block_size
     match result.form {
-      :in_record => result.own_blocks == 0 and @slots[file.slot].body.tail is none
+      :in_record => result.own_blocks == 0 and @records[file.record].body.tail is none
       :in_blocks => 0 < result.size <= in_blocks
       :packed(place) => {
         result.size > in_blocks
-          and @slots[file.slot].body.tail is some(tail)
+          and @records[file.record].body.tail is some(tail)
           and place.block == @space.packer.block_of(tail)
           and place.offset == @space.packer.offset_of(tail)
       }
     }
   }
 
-  slot = @slots[@find(file)]
+  record = @records[@find(file)]
   FileInfo {
-    size: slot.body.size,
-    is_open: slot.state is :open,
-    form: @form_of(slot.body),
-    own_blocks: slot.body.blocks.size,
+    size: record.body.size,
+    is_open: record.state is :open,
+    form: @form_of(record.body),
+    own_blocks: record.body.blocks.size,
   }
 }
 
 // Says whether the id still refers to a file.
 pub fn Store.has(self, file: FileId) -> Bool {
-  @slots.get(file.slot) is some(slot)
-    and slot.state is not :vacant
-    and slot.generation == file.generation
+  @records.get(file.record) is some(record)
+    and record.state is not :vacant
+    and record.generation == file.generation
 }
 
 // Returns the ids of all the files, in no particular order.
@@ -376,9 +379,9 @@ pub fn Store.files(self) -> List<FileId> {
   claim result.all_distinct(file => file)
 
   var files = List<FileId>()
-  for index, slot in @slots {
-    if slot.state is not :vacant {
-      files.push(FileId { slot: index, generation: slot.generation })
+  for index, record in @records {
+    if record.state is not :vacant {
+      files.push(FileId { record: index, generation: record.generation })
     }
   }
 
@@ -390,21 +393,21 @@ fn Store.form_of(self, body: Body) -> Form {
   if body.is_inline() { :in_record } else { :in_blocks }
 }
 
-// Returns the index of a file's slot.
+// Returns the index of a file's record.
 fn Store.find(self, file: FileId) -> Size fails Problem {
   if not @has(file) { fail :missing }
-  file.slot
+  file.record
 }
 
 fn Store.find_open(self, file: FileId) -> Size fails Problem {
   index = @find(file)
-  if @slots[index].state is not :open { fail :not_open }
+  if @records[index].state is not :open { fail :not_open }
   index
 }
 
-fn Store.add_slot(edit self) -> Size {
+fn Store.add_record(edit self) -> Size {
   proved require @vacant.is_empty()
 
-  @slots.push(Slot { state: :open, body: @space.new_body() })
-  @slots.size - 1
+  @records.push(Record { state: :open, body: @space.new_body() })
+  @records.size - 1
 }

@@ -42,7 +42,7 @@ test "a removed file's id doesn't find the file that takes its place" {
   store.remove(gone)
   fresh = store.create()
 
-  expect fresh.slot == gone.slot and store.text(fresh) == ""
+  expect fresh.record == gone.record and store.text(fresh) == ""
   expect store.has(fresh) and not store.has(gone) and store.files() == [fresh]
   expect store.read(gone) fails :missing
   expect store.append(gone, "x") fails :missing
@@ -52,12 +52,12 @@ test "a removed file's id doesn't find the file that takes its place" {
 test "a record that has run out of ids isn't used again" {
   var store = small_store()
   store.remove(store.create())
-  store.slots[0].generation = (1 << 56) - 1
+  store.records[0].generation = (1 << 56) - 1
   last = store.add("last")
   store.remove(last)
   fresh = store.add("new")
 
-  expect last.slot == 0 and fresh.slot == 1
+  expect last.record == 0 and fresh.record == 1
   expect not store.has(last) and store.files() == [fresh]
 }
 

@@ -40,7 +40,7 @@ fn read_image<E>(take image: Reader, next: fn() -> List<u8>? fails E) -> Store
   header = read_header(edit image, next)
 
   // A record's room may be large, so none is made until they've all been seen to be there.
-  var store = Store.with_slots(header.layout, read_slots(header.slot_count, edit image, next))
+  var store = Store.with_records(header.layout, read_records(header.record_count, edit image, next))
   read_files(edit store, edit image, next)
   if image.has(1, next) { fail ImageProblem.damaged }
   store
@@ -66,7 +66,7 @@ fn read_start<E>(edit image: Reader, next: fn() -> List<u8>? fails E) fails E | 
   if not is_known { fail ImageProblem.unknown_version }
 }
 
-type Header { layout: Layout, slot_count: Size }
+type Header { layout: Layout, record_count: Size }
 
 fn read_header<E>(edit image: Reader, next: fn() -> List<u8>? fails E) -> Header
     fails E | ImageProblem {
@@ -91,81 +91,84 @@ fn Header.parse(bytes: [u8]) -> Header? {
   block_size = try BlockSize.of(bytes.load_le64(0))
   record_capacity = try Size.of(bytes.load_le64(8))
   max_blocks = try BlockCount.of(bytes.load_le64(16))
-  slot_count = try Size.of(bytes.load_le64(24))
+  record_count = try Size.of(bytes.load_le64(24))
   if record_capacity >= block_size { return none }
-  Header { layout: Layout { block_size, record_capacity, max_blocks }, slot_count }
+  Header { layout: Layout { block_size, record_capacity, max_blocks }, record_count }
 }
 
-type SavedSlot { generation: Size, has_file: Bool }
+type SavedRecord { generation: Size, has_file: Bool }
   where not has_file or generation < last_generation
 
-fn read_slots<E>(
+fn read_records<E>(
   count: Size,
   edit image: Reader,
   next: fn() -> List<u8>? fails E,
-) -> List<SavedSlot> fails E | ImageProblem {
+) -> List<SavedRecord> fails E | ImageProblem {
   claim every saved: Store {
-    if count == saved.slots.size and (old image).is_at_part(saved.slots.flat_map(slot_bytes)) {
+    if count == saved.records.size
+        and (old image).is_at_part(saved.records.flat_map(record_bytes)) {
       succeeds
-        and image.has_read_part(old image, saved.slots.flat_map(slot_bytes))
-        and describe(result, saved.slots)
+        and image.has_read_part(old image, saved.records.flat_map(record_bytes))
+        and describe(result, saved.records)
     }
   }
 
-  var slots = List<SavedSlot>()
+  var records = List<SavedRecord>()
   for done in 0..count {
-    // This is the claim, for the slots so far.
+    // This is the claim, for the records so far.
     invariant every saved: Store {
-      if count == saved.slots.size and (old image).is_at_part(saved.slots.flat_map(slot_bytes)) {
-        image.has_read(old image, saved.slots[..done].flat_map(slot_bytes))
-          and describe(slots, saved.slots[..done])
+      if count == saved.records.size
+          and (old image).is_at_part(saved.records.flat_map(record_bytes)) {
+        image.has_read(old image, saved.records[..done].flat_map(record_bytes))
+          and describe(records, saved.records[..done])
       }
     }
 
-    proof next_slot_is_there(image, old image, done)
-    slots.push(read_slot(edit image, next))
+    proof next_record_is_there(image, old image, done)
+    records.push(read_record(edit image, next))
   }
 
   prove every saved: Store {
-    if count == saved.slots.size and (old image).is_at_part(saved.slots.flat_map(slot_bytes)) {
-      image.has_read(old image, saved.slots.flat_map(slot_bytes)) and image.is_at_part([])
+    if count == saved.records.size
+        and (old image).is_at_part(saved.records.flat_map(record_bytes)) {
+      image.has_read(old image, saved.records.flat_map(record_bytes)) and image.is_at_part([])
     }
   }
 
   image.check_checksum(next)
-  slots
+  records
 }
 
-fn read_slot<E>(edit image: Reader, next: fn() -> List<u8>? fails E) -> SavedSlot
+fn read_record<E>(edit image: Reader, next: fn() -> List<u8>? fails E) -> SavedRecord
     fails E | ImageProblem {
-  claim every slot: Slot {
-    if (old image).is_at(slot_bytes(slot))
-        and (slot.state is :vacant or slot.generation < last_generation) {
-      succeeds and image.has_read(old image, slot_bytes(slot)) and result.describes(slot)
+  claim every record: Record {
+    if (old image).is_at(record_bytes(record))
+        and (record.state is :vacant or record.generation < last_generation) {
+      succeeds and image.has_read(old image, record_bytes(record)) and result.describes(record)
     }
   }
 
   generation = image.number(next)
   match image.byte(next) {
-    0 => SavedSlot { generation, has_file: false }
-    1 if generation < last_generation => SavedSlot { generation, has_file: true }
+    0 => SavedRecord { generation, has_file: false }
+    1 if generation < last_generation => SavedRecord { generation, has_file: true }
     else => fail ImageProblem.damaged
   }
 }
 
-// Makes a store with these slots. Their files are empty, and stay open until they've been loaded.
-fn Store.with_slots(layout: Layout, saved: [SavedSlot]) -> Store {
-  claim result.is_blank() and result.layout() == layout and describe(saved, result.slots)
+// Makes a store with these records. Their files are empty, and stay open until they've been loaded.
+fn Store.with_records(layout: Layout, saved: [SavedRecord]) -> Store {
+  claim result.is_blank() and result.layout() == layout and describe(saved, result.records)
 
   var space = Space.new(layout.block_size, layout.record_capacity, layout.max_blocks)
-  var slots = List<Slot>(), vacant = List<Size>()
+  var records = List<Record>(), vacant = List<Size>()
   for index, each in saved {
     state: State = if each.has_file { :open } else { :vacant }
-    slots.push(Slot { generation: each.generation, state, body: space.new_body() })
-    if slots[index].is_reusable() { vacant.push(index) }
+    records.push(Record { generation: each.generation, state, body: space.new_body() })
+    if records[index].is_reusable() { vacant.push(index) }
   }
 
-  Store { space, slots, vacant }
+  Store { space, records, vacant }
 }
 
 // Fills and closes each of the store's files. proofs/tight_packing.stet shows why that packs them
@@ -182,7 +185,7 @@ fn read_files<E>(edit store: Store, edit image: Reader, next: fn() -> List<u8>? 
     }
   }
 
-  file_count = store.slots.count(slot => slot.state is :open)
+  file_count = store.records.count(record => record.state is :open)
   prove every original: Original {
     if original.comes_next(store, image) {
       store.has_loaded(original, 0) and file_count == original.order.size
@@ -192,7 +195,7 @@ fn read_files<E>(edit store: Store, edit image: Reader, next: fn() -> List<u8>? 
   }
 
   for done in 0..file_count {
-    invariant store.slots.count(slot => slot.state is :open) == file_count - done
+    invariant store.records.count(record => record.state is :open) == file_count - done
     invariant every original: Original {
       if original.comes_next(old store, old image) {
         store.has_loaded(original, done)
@@ -227,8 +230,8 @@ fn read_file<E>(edit store: Store, edit image: Reader, next: fn() -> List<u8>? f
   }
 
   claim if succeeds {
-    store.slots.count(slot => slot.state is :open)
-      == (old store.slots).count(slot => slot.state is :open) - 1
+    store.records.count(record => record.state is :open)
+      == (old store.records).count(record => record.state is :open) - 1
   }
 
   claim every original: Original {
@@ -243,12 +246,12 @@ fn read_file<E>(edit store: Store, edit image: Reader, next: fn() -> List<u8>? f
 
   index = image.number(next)
   size = image.number(next)
-  slot = store.slots.get(index) else fail ImageProblem.damaged
-  file = FileId { slot: index, generation: slot.generation }
+  record = store.records.get(index) else fail ImageProblem.damaged
+  file = FileId { record: index, generation: record.generation }
   read_contents(edit store, file, size, edit image, next)
 
   proof filling_keeps_it_tight(store, old store, index)
-  prove identical(store.slots, (old store.slots).with_item_at(index, store.slots[index]))
+  prove identical(store.records, (old store.records).with_item_at(index, store.records[index]))
   prove every original: Original {
     every at: Size {
       if original.file_comes_next(at, old store, old image) { store.has_loaded(original, at + 1) }
@@ -259,7 +262,7 @@ fn read_file<E>(edit store: Store, edit image: Reader, next: fn() -> List<u8>? f
 }
 
 // This makes the calls that a user would, so no image can break a rule that those keep. They refuse
-// a file that's listed twice, is in a vacant slot, or doesn't fit.
+// a file that's listed twice, is in a vacant record, or doesn't fit.
 fn read_contents<E>(
   edit store: Store,
   file: FileId,
@@ -272,8 +275,8 @@ fn read_contents<E>(
     and (old image).is_whole()
     and size <= (old image).unread().size
 
-  proved require store.open_files_are_empty() and file.slot < store.slots.size
-  claim if succeeds { store.has_filled(old store, file.slot) }
+  proved require store.open_files_are_empty() and file.record < store.records.size
+  claim if succeeds { store.has_filled(old store, file.record) }
   claim if is_sound {
     succeeds
       and store.contents(file).size == size
@@ -283,7 +286,7 @@ fn read_contents<E>(
   // The size may be false, so the file only grows as its bytes arrive.
   var left = size
   while left > 0 {
-    invariant store.changes_only(old store, file.slot)
+    invariant store.changes_only(old store, file.record)
     invariant if store.is_in(file, :open) { store.has_best_fit(file) }
     invariant if is_sound {
       store.contents(file).size == size - left and image.has_read(old image, store.contents(file))

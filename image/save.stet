@@ -37,24 +37,24 @@ fn Store.write_image<E>(self, edit image: Writer, write: fn([u8]) fails E) fails
   image.put_number(@space.disk.block_size)
   image.put_number(@space.record_capacity)
   image.put_number(@space.disk.max_blocks)
-  image.put_number(@slots.size)
+  image.put_number(@records.size)
   image.put_checksum()
 
-  spec before_slots = image
+  spec before_records = image
   prove image.fields == start_bytes() + @header_bytes()
   prove image.written == sealed([], start_bytes()) + sealed(start_bytes(), @header_bytes())
-  for index, slot in @slots {
-    invariant image.has_put(before_slots, @slots[..index].flat_map(slot_bytes))
+  for index, record in @records {
+    invariant image.has_put(before_records, @records[..index].flat_map(record_bytes))
 
-    image.put_number(slot.generation)
-    image.put([u8(slot.state is not :vacant)])
+    image.put_number(record.generation)
+    image.put([u8(record.state is not :vacant)])
     image.flush_if_full(write)
   }
 
   image.put_checksum()
 
   spec before_files = image
-  prove image.has_put_part(before_slots, @slots.flat_map(slot_bytes))
+  prove image.has_put_part(before_records, @records.flat_map(record_bytes))
   order = @saving_order()
   for at, index in order {
     invariant image.has_put(before_files, @files_bytes(order[..at]))
@@ -66,37 +66,37 @@ fn Store.write_image<E>(self, edit image: Writer, write: fn([u8]) fails E) fails
   prove image.has_put_part(before_files, @files_bytes(order))
 }
 
-// Returns the slots that have files, with those whose tails share a block next to each other. In
+// Returns the records that have files, with those whose tails share a block next to each other. In
 // that order, best fit starts at most one new block for each that's in use here (see FORMAT.md).
 fn Store.saving_order(self) -> List<Size> {
   claim @is_saving_order(result)
 
   var order = List<Size>()
-  for index, slot in @slots {
+  for index, record in @records {
     invariant order == range_list(0, index).filter(each => @has_file_in(each))
 
-    if slot.state is not :vacant { order.push(index) }
+    if record.state is not :vacant { order.push(index) }
   }
 
   order.sort_by_int(index => @tail_address(index))
   order
 }
 
-// Says where a slot's tail is among the blocks, or returns -1 if it has none.
+// Says where a record's tail is among the blocks, or returns -1 if it has none.
 fn Store.tail_address(self, index: Size) -> Int {
-  require index < @slots.size
+  require index < @records.size
   claim never panics
 
-  tail = @slots[index].body.tail else return -1
+  tail = @records[index].body.tail else return -1
   place = @space.packer.place_of(tail)
   Int(place.block) * (1 << 16) + place.offset
 }
 
 fn Store.write_file<E>(self, index: Size, edit image: Writer, write: fn([u8]) fails E) fails E {
-  proved require index < @slots.size
+  proved require index < @records.size
   claim if succeeds { image.has_put(old image, @file_bytes(index)) }
 
-  body = @slots[index].body
+  body = @records[index].body
   image.put_number(index)
   image.put_number(body.size)
   image.flush_if_full(write)

@@ -17,7 +17,7 @@ pub spec fn Store.is_copy_of(self, saved: Store) -> Bool {
 
 // Every loaded store is like this.
 pub spec fn Store.is_closed_and_tight(self) -> Bool {
-  (every slot in @slots { slot.state is not :open }) and @is_tight()
+  (every record in @records { record.state is not :open }) and @is_tight()
 }
 
 // Whether no two shared blocks' tails would all fit in one.
@@ -35,11 +35,11 @@ spec fn Store.is_tight(self) -> Bool {
 spec fn Store.tail_bytes_in(self, block: Block) -> Int {
   opaque
 
-  @slots.sum(slot => @tail_bytes_of(slot, block))
+  @records.sum(record => @tail_bytes_of(record, block))
 }
 
-spec fn Store.tail_bytes_of(self, slot: Slot, block: Block) -> Int {
-  tail = slot.body.tail else return 0
+spec fn Store.tail_bytes_of(self, record: Record, block: Block) -> Int {
+  tail = record.body.tail else return 0
   if @space.packer.block_of(tail) == block { @space.packer.size_of(tail) } else { 0 }
 }
 
@@ -55,39 +55,39 @@ spec fn Store.is_tight_with_gaps_at_ends(self) -> Bool {
 }
 
 spec fn Store.is_blank(self) -> Bool {
-  (every slot in @slots { slot.state is not :closed and slot.body.is_empty() })
+  (every record in @records { record.state is not :closed and record.body.is_empty() })
     and @space.disk.used_blocks() == 0
     and every id: PieceId { not @space.packer.is_tail(id) }
 }
 
 spec fn Header.describes(self, store: Store) -> Bool {
-  @layout == store.layout() and @slot_count == store.slots.size
+  @layout == store.layout() and @record_count == store.records.size
 }
 
-spec fn SavedSlot.describes(self, slot: Slot) -> Bool {
-  @generation == slot.generation and @has_file == (slot.state is not :vacant)
+spec fn SavedRecord.describes(self, record: Record) -> Bool {
+  @generation == record.generation and @has_file == (record.state is not :vacant)
 }
 
-spec fn describe(saved: [SavedSlot], slots: [Slot]) -> Bool {
-  saved.size == slots.size and every i in 0..saved.size { saved[i].describes(slots[i]) }
+spec fn describe(saved: [SavedRecord], records: [Record]) -> Bool {
+  saved.size == records.size and every i in 0..saved.size { saved[i].describes(records[i]) }
 }
 
 spec fn Store.open_files_are_empty(self) -> Bool {
-  every slot in @slots {
-    if slot.state is :open { slot.body.is_empty() }
+  every record in @records {
+    if record.state is :open { record.body.is_empty() }
   }
 }
 
 // Whether the only change is that an empty, open file has been given its bytes, and closed.
 spec fn Store.has_filled(self, was: Store, index: Size) -> Bool {
   @changes_only(was, index)
-    and was.slots[index].state is :open
-    and was.slots[index].body.is_empty()
-    and @slots[index].state is :closed
-    and if @slots[index].body.tail is some(tail) { @space.packer.is_best_fit(tail) }
+    and was.records[index].state is :open
+    and was.records[index].body.is_empty()
+    and @records[index].state is :closed
+    and if @records[index].body.tail is some(tail) { @space.packer.is_best_fit(tail) }
 }
 
-// A store that was saved, and the slots of its files in the image's order. `at` is a position in
+// A store that was saved, and the records of its files in the image's order. `at` is a position in
 // that.
 spec data Original { store: Store, order: List<Size> }
 
@@ -100,7 +100,7 @@ spec fn Original.is_valid(self) -> Bool {
 spec fn Original.body(self, at: Int) -> Body {
   require @lists_each_file(), 0 <= at < @order.size
 
-  @store.slots[@order[at]].body
+  @store.records[@order[at]].body
 }
 
 spec fn Original.lists_each_file(self) -> Bool {
@@ -109,37 +109,37 @@ spec fn Original.lists_each_file(self) -> Bool {
       if @store.has_file_in(index) { @order.has(index) }
     })
     and @order.all_distinct(index => index)
-    and @order.size == @store.slots.count(slot => slot.state is not :vacant)
+    and @order.size == @store.records.count(record => record.state is not :vacant)
 }
 
-// Whether this has the original's layout and slots, and just the first `count` of its files.
+// Whether this has the original's layout and records, and just the first `count` of its files.
 // round_trip.stet explains `is_within_blocks`.
 spec fn Store.has_loaded(self, original: Original, count: Int) -> Bool {
   opaque
 
   original.lists_each_file()
     and 0 <= count <= original.order.size
-    and @has_slots_of(original.store)
+    and @has_records_of(original.store)
     and @is_within_blocks(original, count)
-    and (every at in count..original.order.size { @slots[original.order[at]].state is :open })
+    and (every at in count..original.order.size { @records[original.order[at]].state is :open })
     and every at in 0..count {
-      @space.contents(@slots[original.order[at]].body)
+      @space.contents(@records[original.order[at]].body)
         == original.store.space.contents(original.body(at))
     }
 }
 
-spec fn Store.has_slots_of(self, saved: Store) -> Bool {
+spec fn Store.has_records_of(self, saved: Store) -> Bool {
   @space.has_same_layout(saved.space)
-    and @slots.size == saved.slots.size
-    and every i in 0..@slots.size {
-      @slots[i].generation == saved.slots[i].generation
-        and (@slots[i].state is :vacant) == (saved.slots[i].state is :vacant)
+    and @records.size == saved.records.size
+    and every i in 0..@records.size {
+      @records[i].generation == saved.records[i].generation
+        and (@records[i].state is :vacant) == (saved.records[i].state is :vacant)
     }
 }
 
 // Whether the store is ready for the original's files, and they come next in the image.
 spec fn Original.comes_next(self, store: Store, image: Reader) -> Bool {
-  @is_valid() and store.has_slots_of(@store) and image.is_at_part(@store.files_bytes(@order))
+  @is_valid() and store.has_records_of(@store) and image.is_at_part(@store.files_bytes(@order))
 }
 
 // The same for just one of them.
@@ -148,8 +148,8 @@ spec fn Original.file_comes_next(self, at: Int, store: Store, image: Reader) -> 
     and @lists_each_file()
     and 0 <= at < @order.size
     and store.has_loaded(self, at)
-    and store.slots.size == @store.slots.size
-    and store.slots[@order[at]].state is :open
+    and store.records.size == @store.records.size
+    and store.records[@order[at]].state is :open
     and store.space.has_room_for(@body(at).size, 0, none)
     and image.is_at(@store.file_bytes(@order[at]))
 }

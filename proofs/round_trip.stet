@@ -10,8 +10,8 @@ part of tails
 // The tail that a file had, or `nothing` if it had none or `at` is out of range.
 spec fn Original.tail(self, at: Int) -> PieceId {
   index = @order.get(at) else return nothing
-  slot = @store.slots.get(index) else return nothing
-  slot.body.tail else nothing
+  record = @store.records.get(index) else return nothing
+  record.body.tail else nothing
 }
 
 // Whether this file's tail was in the same block as the one before's.
@@ -31,7 +31,7 @@ spec fn Original.rest_of_block(self, at: Int) -> Int {
 }
 
 spec fn Store.own_blocks_of(self, index: Int) -> Int {
-  if @slots.get(index) is some(slot) { slot.body.blocks.size } else { 0 }
+  if @records.get(index) is some(record) { record.body.blocks.size } else { 0 }
 }
 
 // How many blocks the first `count` files had a part of.
@@ -103,7 +103,7 @@ proof fn blocks_held_are_in_use(original: Original, count: Int) {
 
 proof fn own_blocks_add_up(original: Original) {
   spec store = original.store
-  spec indexes = range_list(0, store.slots.size)
+  spec indexes = range_list(0, store.records.size)
 
   require original.is_valid()
 
@@ -119,7 +119,7 @@ proof fn own_blocks_add_up(original: Original) {
   prove indexes.filter(index => store.has_file_in(index)).sum(index => store.own_blocks_of(index))
     == indexes.sum(index => store.own_blocks_of(index))
   prove indexes.sum(index => store.own_blocks_of(index))
-    == store.slots.sum(slot => slot.body.blocks.size)
+    == store.records.sum(record => record.body.blocks.size)
 }
 
 proof fn each_block_is_started_once(original: Original) {
@@ -169,10 +169,10 @@ proof fn filling_stays_within_blocks(store: Store, was: Store, original: Origina
   require original.is_valid(), original.lists_each_file(), 0 <= at < original.order.size
   require was.space.has_same_layout(original.store.space), was.is_within_blocks(original, at)
   require store.has_filled(was, original.order[at])
-  require store.slots[original.order[at]].body.size == original.body(at).size
+  require store.records[original.order[at]].body.size == original.body(at).size
   claim store.is_within_blocks(original, at + 1)
 
-  body = store.slots[original.order[at]].body
+  body = store.records[original.order[at]].body
   saved = original.body(at)
   one_more_file_holds_its_blocks(original, at)
   prove original.store.space.holds(saved) and store.space.holds(body)
@@ -201,7 +201,7 @@ proof fn filling_stays_within_blocks(store: Store, was: Store, original: Origina
       store.space,
       was.space,
       body,
-      was.slots[original.order[at]].body,
+      was.records[original.order[at]].body,
     )
     if original.continues_block(at + 1) {
       packer.less_room_is_room(
@@ -214,17 +214,17 @@ proof fn filling_stays_within_blocks(store: Store, was: Store, original: Origina
 }
 
 proof fn nothing_is_loaded_at_first(store: Store, original: Original) {
-  require original.is_valid(), store.has_slots_of(original.store), store.is_blank()
+  require original.is_valid(), store.has_records_of(original.store), store.is_blank()
   claim store.has_loaded(original, 0)
-  claim store.slots.count(slot => slot.state is :open) == original.order.size
+  claim store.records.count(record => record.state is :open) == original.order.size
 
   order_lists_each_file(original)
 }
 
 proof fn next_file_can_be_loaded(store: Store, original: Original, at: Int) {
   require original.is_valid(), store.has_loaded(original, at), at < original.order.size
-  claim 0 <= at and original.lists_each_file() and store.slots.size == original.store.slots.size
-  claim store.slots[original.order[at]].state is :open
+  claim 0 <= at and original.lists_each_file() and store.records.size == original.store.records.size
+  claim store.records[original.order[at]].state is :open
   claim store.space.has_room_for(original.body(at).size, 0, none)
 
   next_file_fits(store, original, at)
@@ -233,12 +233,12 @@ proof fn next_file_can_be_loaded(store: Store, original: Original, at: Int) {
 proof fn one_more_file_is_loaded(store: Store, was: Store, original: Original, at: Int) {
   require original.is_valid(), original.lists_each_file(), 0 <= at < original.order.size
   require was.has_loaded(original, at), store.has_filled(was, original.order[at])
-  require store.space.contents(store.slots[original.order[at]].body)
+  require store.space.contents(store.records[original.order[at]].body)
     == original.store.space.contents(original.body(at))
   claim store.has_loaded(original, at + 1)
 
   filling_stays_within_blocks(store, was, original, at)
-  one_file_changed(store.space, store.slots, was.space, was.slots, original.order[at])
+  one_file_changed(store.space, store.records, was.space, was.records, original.order[at])
 }
 
 proof fn all_files_make_a_copy(store: Store, original: Original) {
@@ -264,18 +264,18 @@ proof fn next_file_is_there(image: Reader, was: Reader, original: Original, at: 
     == store.files_bytes(order[..at + 1]) + store.files_bytes(order[at + 1..])
 }
 
-proof fn next_slot_is_there(image: Reader, was: Reader, at: Size) {
+proof fn next_record_is_there(image: Reader, was: Reader, at: Size) {
   claim every saved: Store {
-    if at < saved.slots.size
-        and was.is_at_part(saved.slots.flat_map(slot_bytes))
-        and image.has_read(was, saved.slots[..at].flat_map(slot_bytes)) {
-      image.is_at(slot_bytes(saved.slots[at]))
+    if at < saved.records.size
+        and was.is_at_part(saved.records.flat_map(record_bytes))
+        and image.has_read(was, saved.records[..at].flat_map(record_bytes)) {
+      image.is_at(record_bytes(saved.records[at]))
     }
   } by {
-    prove saved.slots.flat_map(slot_bytes)
-      == saved.slots[..at].flat_map(slot_bytes)
-        + slot_bytes(saved.slots[at])
-        + saved.slots[at + 1..].flat_map(slot_bytes)
+    prove saved.records.flat_map(record_bytes)
+      == saved.records[..at].flat_map(record_bytes)
+        + record_bytes(saved.records[at])
+        + saved.records[at + 1..].flat_map(record_bytes)
   }
 }
 
@@ -283,13 +283,13 @@ proof fn next_slot_is_there(image: Reader, was: Reader, at: Size) {
 proof fn next_block_fits(store: Store, was: Store, file: FileId, size: Size, left: Int) {
   spec block_size = store.space.disk.block_size
 
-  require store.changes_only(was, file.slot), was.slots[file.slot].body.is_empty()
+  require store.changes_only(was, file.record), was.records[file.record].body.is_empty()
   require was.space.has_room_for(size, 0, none), 0 < left <= size, (size - left) % block_size == 0
-  require store.slots[file.slot].body.size == size - left
+  require store.records[file.record].body.size == size - left
 
   claim store.can_grow(file, min(left, block_size))
 
-  body = store.slots[file.slot].body
+  body = store.records[file.record].body
   prove store.space.holds(body)
-  space.own_blocks_are_still_room(store.space, was.space, body, was.slots[file.slot].body)
+  space.own_blocks_are_still_room(store.space, was.space, body, was.records[file.record].body)
 }

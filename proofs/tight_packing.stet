@@ -10,12 +10,12 @@ proof fn filling_keeps_it_tight(store: Store, was: Store, index: Size) {
   prove every block: Block {
     was.tail_bytes_in(block) >= 0
       and store.tail_bytes_in(block)
-        == was.tail_bytes_in(block) + store.tail_bytes_of(store.slots[index], block)
+        == was.tail_bytes_in(block) + store.tail_bytes_of(store.records[index], block)
   } by {
     filling_adds_its_tail(store, was, index, block)
   }
 
-  if store.slots[index].body.tail is some(tail) {
+  if store.records[index].body.tail is some(tail) {
     size = store.space.packer.size_of(tail)
     packer.best_fit_goes_by_tails(store.space.packer, was.space.packer, tail)
     prove every block: Block {
@@ -32,14 +32,14 @@ proof fn filling_adds_its_tail(store: Store, was: Store, index: Size, block: Blo
   require store.has_filled(was, index)
   claim was.tail_bytes_in(block) >= 0
   claim store.tail_bytes_in(block)
-    == was.tail_bytes_in(block) + store.tail_bytes_of(store.slots[index], block)
+    == was.tail_bytes_in(block) + store.tail_bytes_of(store.records[index], block)
 
   sum_same(
-    was.slots,
-    slot => was.tail_bytes_of(slot, block),
-    slot => store.tail_bytes_of(slot, block),
+    was.records,
+    record => was.tail_bytes_of(record, block),
+    record => store.tail_bytes_of(record, block),
   )
-  prove identical(store.slots, was.slots.with_item_at(index, store.slots[index]))
+  prove identical(store.records, was.records.with_item_at(index, store.records[index]))
 }
 
 proof fn end_of_block_is_room(store: Store, block: Block, size: Int) {

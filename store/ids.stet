@@ -4,7 +4,7 @@ part of tails
 
 // Refers to a file. Once the file is removed, its id never finds anything again. Nothing ties an id
 // to one store, so use it only with the store that it came from, and those loaded from its images.
-pub type FileId { slot: Size, generation: Size }
+pub type FileId { record: Size, generation: Size }
 
 FileId is Equal
 
@@ -12,7 +12,7 @@ FileId is Equal
 pub fn FileId.text(self) -> Text {
   claim result.size <= 40 and every byte in result.bytes { ' ' < byte <= '~' }
 
-  "{@slot}-{@generation}"
+  "{@record}-{@generation}"
 }
 
 // Returns the id that has this text, or none if no id has it.
@@ -20,9 +20,9 @@ pub fn FileId.from_text(text: Str) -> FileId? {
   claim never panics
   claim every file: FileId { (result == file) == (text == file.text()) }
 
-  (slot, generation) = text.cut('-')
+  (record, generation) = text.cut('-')
   file = FileId {
-    slot: try Size.of(try slot.to_int()),
+    record: try Size.of(try record.to_int()),
     generation: try Size.of(try (try generation).to_int()),
   }
 

@@ -34,19 +34,19 @@ pub fn Report.saved_bytes(self) -> Int { @rounded_bytes() - @used_bytes() }
 // Compares the space used with plain rounding. This looks at every file, so to check a quota, call
 // `used_blocks`.
 pub fn Store.report(self) -> Report {
-  spec files = @slots.filter(slot => slot.state is not :vacant)
-  spec rounded = @slots.sum(slot => slot.body.size.ceil_div(@space.disk.block_size))
+  spec files = @records.filter(record => record.state is not :vacant)
+  spec rounded = @records.sum(record => record.body.size.ceil_div(@space.disk.block_size))
   spec used_bytes =
     @space.disk.used_blocks() * @space.disk.block_size + files.size * @space.record_capacity
 
   claim result.block_size == @space.disk.block_size
   claim result.own_blocks + result.shared_blocks == @space.disk.used_blocks()
-  claim result.own_blocks == @slots.sum(slot => slot.body.blocks.size)
+  claim result.own_blocks == @records.sum(record => record.body.blocks.size)
   claim result.shared_blocks == @space.packer.shared.size()
   claim result.files == files.size and result.record_bytes == result.files * @space.record_capacity
-  claim result.inline_files == files.count(slot => slot.body.is_inline())
-  claim result.packed_tails == files.count(slot => slot.body.tail is not none)
-  claim result.content_bytes == files.sum(slot => slot.body.size)
+  claim result.inline_files == files.count(record => record.body.is_inline())
+  claim result.packed_tails == files.count(record => record.body.tail is not none)
+  claim result.content_bytes == files.sum(record => record.body.size)
   claim result.rounded_blocks == rounded
 
   // These are the totals that a user compares.
@@ -61,16 +61,17 @@ pub fn Store.report(self) -> Report {
   own_blocks = @space.disk.used_blocks() - shared_blocks
 
   var totals = Report { block_size, own_blocks, shared_blocks }
-  for at, slot in @slots {
-    invariant totals.rounded_blocks == @slots[..at].sum(each => each.body.size.ceil_div(block_size))
+  for at, record in @records {
+    invariant totals.rounded_blocks
+      == @records[..at].sum(each => each.body.size.ceil_div(block_size))
 
-    if slot.state is :vacant { continue }
+    if record.state is :vacant { continue }
     totals.files += 1
-    totals.inline_files += Int(slot.body.is_inline())
-    totals.packed_tails += Int(slot.body.tail is not none)
-    totals.content_bytes += slot.body.size
+    totals.inline_files += Int(record.body.is_inline())
+    totals.packed_tails += Int(record.body.tail is not none)
+    totals.content_bytes += record.body.size
     totals.record_bytes += @space.record_capacity
-    totals.rounded_blocks += slot.body.size.ceil_div(block_size)
+    totals.rounded_blocks += record.body.size.ceil_div(block_size)
   }
 
   totals
