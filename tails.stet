@@ -133,7 +133,7 @@ pub fn Store.create(edit self) -> FileId {
 pub fn Store.add(edit self, contents: [u8]) -> FileId fails Problem {
   claim never panics except [Packer.new_piece]
   claim terminates
-  claim if (old @space).has_room_for(contents.size, 0, none) { succeeds } else { fails :full }
+  claim if (old @space).has_room_for(none, contents.size) { succeeds } else { fails :full }
   claim if succeeds { @is_in(result, :closed) and not (old self).has(result) }
   claim if fails { identical(self, old self) }
   claim if succeeds {
@@ -219,7 +219,7 @@ pub fn Store.append(edit self, file: FileId, bytes: [u8]) fails Problem {
   // A growing file is only packed if there aren't enough free blocks for it to have its own.
   claim if succeeds and not bytes.is_empty() and @tail_of(file) is not none {
     body = (old @records)[file.record].body
-    not (old @space).has_blocks_for(body.size + bytes.size, body)
+    not (old @space).has_blocks_for(body, body.size + bytes.size)
   }
 
   claim @leaves_others_alone(old self, file)

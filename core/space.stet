@@ -105,9 +105,9 @@ pub fn Space.run_at(self, body: Body, offset: Size) -> [u8] {
 pub fn Space.can_add(self, size: Size) -> Bool {
   proved require @is_valid()
   claim never panics
-  claim result == @has_room_for(size, 0, none)
+  claim result == @has_room_for(none, size)
 
-  size <= @record_capacity or @choose_ending(Body { room: 0 }, size, :shared_block) is not none
+  size <= @record_capacity or @choose_ending(none, size, :shared_block) is not none
 }
 
 // Returns false, and changes nothing, if there's no room. If the tail needs a new place, it goes
@@ -117,15 +117,14 @@ pub fn Space.append(edit self, edit body: Body, bytes: [u8], wanted: Ending) -> 
   claim never panics except [Packer.new_piece]
   claim @is_valid() and @holds(body) and @spares_others(old self, body, old body)
   claim result
-    == (bytes.is_empty()
-      or (old self).has_room_for(old body.size + bytes.size, old body.blocks.size, old body.tail))
+    == (bytes.is_empty() or (old self).has_room_for(old body, old body.size + bytes.size))
   claim if result { body.size == old body.size + bytes.size }
   claim result or (identical(self, old self) and identical(body, old body))
   claim if result { @contents(body) == (old self).contents(old body) + bytes }
   claim if bytes.is_empty() { identical(self, old self) and identical(body, old body) }
   claim if result and not bytes.is_empty() { @has_best_fit(body) and not body.is_tail_cut }
   claim if result and not bytes.is_empty() and body.tail is not none and wanted is :own_block {
-    not (old self).has_blocks_for(body.size, old body)
+    not (old self).has_blocks_for(old body, body.size)
   }
 
   proof size_is_bounded(self, body, body.size)
@@ -206,22 +205,24 @@ pub fn Space.settle(edit self, edit body: Body) {
   }
 }
 
-// Decides where a file that grows to `size` will end, or returns none if there's no room.
-fn Space.choose_ending(self, body: Body, size: Size, wanted: Ending) -> Ending? {
-  proved require @is_valid() and if body.tail is some(tail) { @packer.is_tail(tail) }
+// Decides where a file that grows to `size` will end, or returns none if there's no room. A new
+// file has no body yet.
+fn Space.choose_ending(self, body: read Body?, size: Size, wanted: Ending) -> Ending? {
+  proved require @is_valid() and if body?.tail is some(tail) { @packer.is_tail(tail) }
   proved require size > @record_capacity
   claim never panics
-  claim (result is not none) == @has_room_for(size, body.blocks.size, body.tail)
+  claim (result is not none) == @has_room_for(body, size)
   claim if result is some(ending) { @can_end(body, size, ending) }
-  claim if @has_blocks_for(size, body) { result == wanted }
+  claim if @has_blocks_for(body, size) { result == wanted }
 
   tail_size = size % @disk.block_size
-  frees_block = body.tail is some(tail) and @packer.is_alone(tail)
-  spare = @disk.free_blocks() + Int(frees_block) + body.blocks.size - size / @disk.block_size
+  own_blocks = body?.blocks.size else 0
+  frees_block = body?.tail is some(tail) and @packer.is_alone(tail)
+  spare = @disk.free_blocks() + Int(frees_block) + own_blocks - size / @disk.block_size
 
   if spare < 0 { return none }
   if tail_size == 0 or spare > 0 { return wanted }
-  if @packer.has_gap(tail_size, without: body.tail) { :shared_block } else { none }
+  if @packer.has_gap(tail_size, without: body?.tail) { :shared_block } else { none }
 }
 
 // Gives the file space for `size` bytes, and moves into it whatever was in its record or its packed
@@ -468,6 +469,12 @@ pub spec fn Space.is_shaped_for(self, body: Body, size: Int) -> Bool {
   body.blocks.size == full_blocks + Int(tail_size > 0)
 }
 
+// How many bytes a body's blocks and tail have room for.
+spec fn Space.capacity_of(self, body: Body) -> Int {
+  body.blocks.size * @disk.block_size
+    + if body.tail is some(tail) { @packer.size_of(tail) } else { 0 }
+}
+
 pub spec fn Space.holds(self, body: Body) -> Bool {
   @owns(body) and @is_shaped_for(body, body.size)
 }
@@ -498,20 +505,35 @@ pub spec fn Space.are_apart(self, a: Body, b: Body) -> Bool {
     and every block in a.blocks { not b.blocks.has(block) }
 }
 
-// Whether a file of `size` bytes could be stored without disturbing the others, if it gave up the
-// blocks and the tail that it has now.
-pub spec fn Space.has_room_for(self, size: Int, own_blocks: Int, tail: PieceId?) -> Bool {
-  tail_size = size % @disk.block_size
-  needs_block = tail_size > 0 and not @packer.has_room(tail_size, tail else nothing)
-  held_by_others = @disk.used_blocks() - own_blocks - Int(@frees_block(tail))
-  size <= @record_capacity
-    or held_by_others + size / @disk.block_size + Int(needs_block) <= @disk.max_blocks
+// How many blocks would still be in use if a file gave up the blocks and the tail that it has now.
+// Here and in the next four terms, a `body` of none stands for a new file.
+spec fn Space.held_by_others(self, body: read Body?) -> Int {
+  @disk.used_blocks() - (body?.blocks.size else 0) - Int(@frees_block(body?.tail))
 }
 
-// Whether a file could have `size` bytes all in blocks of its own, without disturbing the others.
-pub spec fn Space.has_blocks_for(self, size: Int, body: Body) -> Bool {
-  held_by_others = @disk.used_blocks() - body.blocks.size - Int(@frees_block(body.tail))
-  held_by_others + size.ceil_div(@disk.block_size) <= @disk.max_blocks
+// Whether a file could have `size` bytes, without disturbing the others.
+pub spec fn Space.has_room_for(self, body: read Body?, size: Int) -> Bool {
+  tail_size = size % @disk.block_size
+  needs_block = tail_size > 0 and not @packer.has_room(tail_size, body?.tail else nothing)
+  size <= @record_capacity
+    or @held_by_others(body) + size / @disk.block_size + Int(needs_block) <= @disk.max_blocks
+}
+
+// Whether it could have them all in blocks of its own.
+pub spec fn Space.has_blocks_for(self, body: read Body?, size: Int) -> Bool {
+  @held_by_others(body) + size.ceil_div(@disk.block_size) <= @disk.max_blocks
+}
+
+// How many blocks would be in use if a file had `size` bytes, and ended in this way.
+spec fn Space.used_blocks_after(self, body: read Body?, size: Int, ending: Ending) -> Int {
+  tail_size = size % @disk.block_size
+  takes_gap = ending is :shared_block and @packer.has_room(tail_size, body?.tail else nothing)
+  @held_by_others(body) + size / @disk.block_size + Int(tail_size > 0 and not takes_gap)
+}
+
+// Whether there are enough free blocks for that.
+spec fn Space.can_end(self, body: read Body?, size: Int, ending: Ending) -> Bool {
+  @used_blocks_after(body, size, ending) <= @disk.max_blocks
 }
 
 spec fn Space.has_best_fit(self, body: Body) -> Bool {

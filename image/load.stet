@@ -271,7 +271,7 @@ fn read_contents<E>(
   next: fn() -> List<u8>? fails E,
 ) fails E | ImageProblem {
   spec is_sound = (old store).is_in(file, :open)
-    and (old store).space.has_room_for(size, 0, none)
+    and (old store).space.has_room_for(none, size)
     and (old image).is_whole()
     and size <= (old image).unread().size
 

@@ -150,6 +150,6 @@ spec fn Original.file_comes_next(self, at: Int, store: Store, image: Reader) -> 
     and store.has_loaded(self, at)
     and store.records.size == @store.records.size
     and store.records[@order[at]].state is :open
-    and store.space.has_room_for(@body(at).size, 0, none)
+    and store.space.has_room_for(none, @body(at).size)
     and image.is_at(@store.file_bytes(@order[at]))
 }

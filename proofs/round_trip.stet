@@ -150,7 +150,7 @@ proof fn each_block_is_started_once(original: Original) {
 proof fn next_file_fits(store: Store, original: Original, at: Int) {
   require original.is_valid(), original.lists_each_file(), 0 <= at < original.order.size
   require store.space.has_same_layout(original.store.space), store.is_within_blocks(original, at)
-  claim store.space.has_room_for(original.body(at).size, 0, none)
+  claim store.space.has_room_for(none, original.body(at).size)
 
   one_more_file_holds_its_blocks(original, at)
   blocks_held_are_in_use(original, at + 1)
@@ -225,7 +225,7 @@ proof fn next_file_can_be_loaded(store: Store, original: Original, at: Int) {
   require original.is_valid(), store.has_loaded(original, at), at < original.order.size
   claim 0 <= at and original.lists_each_file() and store.records.size == original.store.records.size
   claim store.records[original.order[at]].state is :open
-  claim store.space.has_room_for(original.body(at).size, 0, none)
+  claim store.space.has_room_for(none, original.body(at).size)
 
   next_file_fits(store, original, at)
 }
@@ -284,7 +284,7 @@ proof fn next_block_fits(store: Store, was: Store, file: FileId, size: Size, lef
   spec block_size = store.space.disk.block_size
 
   require store.changes_only(was, file.record), was.records[file.record].body.is_empty()
-  require was.space.has_room_for(size, 0, none), 0 < left <= size, (size - left) % block_size == 0
+  require was.space.has_room_for(none, size), 0 < left <= size, (size - left) % block_size == 0
   require store.records[file.record].body.size == size - left
 
   claim store.can_grow(file, min(left, block_size))

@@ -78,7 +78,7 @@ spec fn Store.can_grow(self, file: FileId, count: Int) -> Bool {
   require file.record < @records.size
 
   body = @records[file.record].body
-  count == 0 or @space.has_room_for(body.size + count, body.blocks.size, body.tail)
+  count == 0 or @space.has_room_for(body, body.size + count)
 }
 
 spec fn each_has_its_own(space: Space, records: [Record]) -> Bool {

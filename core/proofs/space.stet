@@ -2,25 +2,6 @@
 
 part of space
 
-// How many bytes a body's blocks and tail have room for.
-spec fn Space.capacity_of(self, body: Body) -> Int {
-  body.blocks.size * @disk.block_size
-    + if body.tail is some(tail) { @packer.size_of(tail) } else { 0 }
-}
-
-// How many blocks would be in use if a file had `size` bytes, and ended in this way.
-spec fn Space.used_blocks_after(self, body: Body, size: Int, ending: Ending) -> Int {
-  tail_size = size % @disk.block_size
-  takes_gap = ending is :shared_block and @packer.has_room(tail_size, body.tail else nothing)
-  held_by_others = @disk.used_blocks() - body.blocks.size - Int(@frees_block(body.tail))
-  held_by_others + size / @disk.block_size + Int(tail_size > 0 and not takes_gap)
-}
-
-// Whether there are enough free blocks for that.
-spec fn Space.can_end(self, body: Body, size: Int, ending: Ending) -> Bool {
-  @used_blocks_after(body, size, ending) <= @disk.max_blocks
-}
-
 // A file has no block twice, so its size is far from overflowing.
 proof fn size_is_bounded(space: Space, body: Body, size: Int) {
   require size >= 0, space.owns(body), space.is_shaped_for(body, size)
