@@ -33,8 +33,9 @@ fn Body.trim_blocks(edit self) {
   @most_blocks = @blocks.size
 }
 
-// Where a growing file's partial last block goes. A block of its own lets later appends go straight
-// in, and a shared block saves a copy if there won't be any.
+// Where a file's partial last block goes when it's placed afresh, because the file is growing or
+// its tail was cut. A block of its own lets later appends go straight in, and a shared block saves
+// space and a later copy if there won't be any.
 pub type Ending = own_block | shared_block
 
 pub type Space {
@@ -141,7 +142,7 @@ pub fn Space.append(edit self, edit body: Body, bytes: [u8], wanted: Ending) -> 
 
   if size > body.blocks.size * @disk.block_size {
     ending = @choose_ending(body, size, wanted) else return false
-    @make_room(edit body, size, ending)
+    @place_afresh(edit body, size, ending)
   }
 
   @write_at_end(edit body, bytes)
@@ -168,8 +169,12 @@ pub fn Space.truncate(edit self, edit body: Body, size: Size) {
 
   if body.tail is some(tail) {
     tail_size = size - body.blocks.size * @disk.block_size
-    body.is_tail_cut = body.is_tail_cut or size < body.size
-    if tail_size > 0 { @packer.shrink(tail, tail_size) } else { @release_tail(edit body) }
+    if tail_size <= 0 {
+      @release_tail(edit body)
+    } else if size < body.size {
+      @packer.shrink(tail, tail_size)
+      body.is_tail_cut = true
+    }
   }
 
   @release_blocks(edit body, size.ceil_div(@disk.block_size))
@@ -201,7 +206,7 @@ pub fn Space.settle(edit self, edit body: Body) {
   } else if body.is_tail_cut {
     // Its old space is freed first, so there's room even in a full store.
     proof packer.tail_leaves_room_for_itself(@packer, body.tail else nothing)
-    @make_room(edit body, body.size, :shared_block)
+    @place_afresh(edit body, body.size, :shared_block)
   }
 }
 
@@ -225,9 +230,9 @@ fn Space.choose_ending(self, body: read Body?, size: Size, wanted: Ending) -> En
   if @packer.has_gap(tail_size, without: body?.tail) { :shared_block } else { none }
 }
 
-// Gives the file space for `size` bytes, and moves into it whatever was in its record or its packed
-// tail. There has to be enough.
-fn Space.make_room(edit self, edit body: Body, size: Size, ending: Ending) {
+// Gives the file space for `size` bytes, which may be just what it has now, and moves into it
+// whatever was in its record or its packed tail. Its own blocks stay. There has to be enough.
+fn Space.place_afresh(edit self, edit body: Body, size: Size, ending: Ending) {
   proved require @is_valid() and @holds(body)
   proved require size >= body.size and size > body.blocks.size * @disk.block_size
   proved require @can_end(body, size, ending)
@@ -359,6 +364,7 @@ fn Space.release_tail(edit self, edit body: Body) {
   if @packer.remove(tail) is some(block) { @disk.release(block) }
 }
 
+// Copies a small file into its record's room, and frees the tail or the block that it was in.
 fn Space.move_into_record(edit self, edit body: Body) {
   proved require @is_valid()
     and @holds(body)
@@ -369,10 +375,9 @@ fn Space.move_into_record(edit self, edit body: Body) {
   claim body.size == old body.size and body.is_inline()
   claim @contents(body) == (old self).contents(old body)
 
-  size = body.size
-  @rooms[body.room..body.room + size].copy_from(@disk.read(@place_of(body, 0), size))
-  @truncate(edit body, 0)
-  body.size = size
+  @rooms[body.room..body.room + body.size].copy_from(@disk.read(@place_of(body, 0), body.size))
+  @release_tail(edit body)
+  @release_blocks(edit body, 0)
 }
 
 // The file must already have the space for these bytes.
