@@ -13,7 +13,8 @@ pub fn Store.load(image: [u8]) -> Store fails ImageProblem {
     }
   }
 
-  read_image(Reader.new(whole: image), () => none)
+  // This reader never asks for a piece. stream.stet says why it has two modes.
+  read_image(Reader.whole(image), () => none)
 }
 
 // Loads an image from the pieces that `next` returns, until it returns none. They may have any
@@ -21,7 +22,7 @@ pub fn Store.load(image: [u8]) -> Store fails ImageProblem {
 pub fn Store.load_from<E>(next: fn() -> List<u8>? fails E) -> Store fails E | ImageProblem {
   claim if succeeds { result.is_closed_and_tight() }
 
-  read_image(Reader.new(whole: none), next)
+  read_image(Reader.in_pieces(), next)
 }
 
 fn read_image<E>(take image: Reader, next: fn() -> List<u8>? fails E) -> Store

@@ -12,7 +12,8 @@ pub fn Store.save(self) -> List<u8> {
       and result == @image_bytes(original.order)
   }
 
-  var image = Writer.new(is_whole: true)
+  // This writer never passes on a piece. stream.stet says why it has two modes.
+  var image = Writer.whole()
   @write_image(edit image, _ => {})
   prove Original { store: self, order: @saving_order() }.is_valid()
   image.finish()
@@ -21,7 +22,7 @@ pub fn Store.save(self) -> List<u8> {
 // Passes the store's image to `write`, in pieces of up to 128 KiB. If `write` fails, this stops,
 // and fails in the same way.
 pub fn Store.save_with<E>(self, write: fn([u8]) fails E) fails E {
-  var image = Writer.new(is_whole: false)
+  var image = Writer.in_pieces()
   @write_image(edit image, write)
   write(image.finish())
 }

@@ -1,4 +1,12 @@
 // Writes and reads an image's fields in pieces, and keeps its checksum. FORMAT.md describes them.
+//
+// `Writer` and `Reader` each have two modes. Working in pieces spares the caller a second copy of
+// the store. Working on a whole image is there for the proofs: the claims that `load` gives back
+// what `save` saved have to name all of the image's bytes, and they can't name those that a closure
+// has been given or has yet to return.
+//
+// A closure can't be stored, so the methods take it as a parameter in both modes. With a whole
+// image they never call it.
 
 import crc
 import streams
@@ -7,7 +15,8 @@ import ../tails { ImageProblem }
 // Fields are gathered into pieces of about this size, since each may cost the caller a system call.
 const piece_size = 1 << 16
 
-// One that's making a whole image keeps it all in `pending`.
+// Turns fields into an image's bytes, which gather in `pending`. If it's making a whole image, they
+// stay there until `finish`. Otherwise `flush_if_full` passes them to `write`, a piece at a time.
 pub type Writer {
   pub readonly is_whole: Bool,
   pending: List<u8> = [],
@@ -20,7 +29,9 @@ pub type Writer {
   claim @checksum == crc.crc64_of(0, @fields) and if @is_whole { @pending == @written }
   claim every method { @is_whole == old @is_whole }
 
-pub fn Writer.new(is_whole: Bool) -> Writer { Writer { is_whole } }
+pub fn Writer.whole() -> Writer { Writer { is_whole: true } }
+
+pub fn Writer.in_pieces() -> Writer { Writer { is_whole: false } }
 
 pub fn Writer.put(edit self, bytes: [u8]) {
   claim @has_put(old self, bytes)
@@ -59,11 +70,12 @@ pub fn Writer.finish(take self) -> List<u8> {
   take @pending
 }
 
-// Each method calls `next` for as many pieces as it needs, unless the whole image was given at
-// first.
+// Turns an image's bytes back into fields, by way of `buffer`. If it has the whole image, it fills
+// the buffer from that. Otherwise each method calls `next` for as many pieces as it needs.
 pub type Reader {
-  whole: [u8]?,
-  whole_at: Size = 0,
+  // The whole image, if there is one, and how much of it has gone into the buffer.
+  image: [u8]?,
+  image_at: Size = 0,
 
   // The bytes from `at` on are still unread.
   buffer: List<u8> = [],
@@ -74,14 +86,19 @@ pub type Reader {
   pub readonly fields: ProofOnly<List<u8>> = proof_only([]),
 } where at <= buffer.size
   claim @checksum == crc.crc64_of(0, @fields)
-  claim if @whole is some(image) { @whole_at <= image.size }
+  claim if @image is some(image) { @image_at <= image.size }
   claim every method { @is_whole() == (old self).is_whole() }
 
-pub fn Reader.new(whole: [u8]?) -> Reader {
-  claim result.fields == []
-    and if whole is some(image) { result.is_whole() and result.unread() == image }
+pub fn Reader.whole(image: [u8]) -> Reader {
+  claim result.fields == [] and result.is_whole() and result.unread() == image
 
-  Reader { whole }
+  Reader { image }
+}
+
+pub fn Reader.in_pieces() -> Reader {
+  claim result.fields == []
+
+  Reader { image: none }
 }
 
 // Says whether there are `count` more bytes before the input ends.
@@ -92,7 +109,7 @@ pub fn Reader.has<E>(edit self, count: Size, next: fn() -> List<u8>? fails E) ->
   }
 
   while @buffer.size - @at < count {
-    piece = if @whole is some(image) { streams.next_from(image, edit @whole_at) } else { next() }
+    piece = if @image is some(image) { streams.next_from(image, edit @image_at) } else { next() }
     bytes = piece else return false
     @buffer.remove_range(0, replace(edit @at, 0))
     @buffer.extend(bytes)
@@ -171,14 +188,14 @@ pub spec fn Writer.has_put_part(self, was: Writer, fields: [u8]) -> Bool {
   @written == was.written + sealed(was.fields, fields) and @fields == was.fields + fields
 }
 
-pub spec fn Reader.is_whole(self) -> Bool { @whole is not none }
+pub spec fn Reader.is_whole(self) -> Bool { @image is not none }
 
 // The rest of a whole image.
 pub spec fn Reader.unread(self) -> [u8] {
   opaque
 
-  image = @whole else return []
-  @buffer[@at..] + image[@whole_at..]
+  image = @image else return []
+  @buffer[@at..] + image[@image_at..]
 }
 
 pub spec fn Reader.is_at(self, bytes: [u8]) -> Bool {
