@@ -370,7 +370,7 @@ fn Space.move_into_record(edit self, edit body: Body) {
     and @holds(body)
     and not body.is_inline()
     and body.size <= @record_capacity
-  claim never panics except [Packer.new_piece]
+  claim never panics
   claim @is_valid() and @holds(body) and @spares_others(old self, body, old body)
   claim body.size == old body.size and body.is_inline()
   claim @contents(body) == (old self).contents(old body)
