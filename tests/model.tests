@@ -1,4 +1,7 @@
-// Runs a store beside a plain list of files, and checks every rule in NOTES.md after each step.
+// Runs a store beside a plain list of files. After each step it checks the files' contents and
+// forms, where their tails are, any refusal, and the report. Some runs save and load the store too.
+// Memory and damaged images have tests of their own.
+//
 // This sees only what a user of the package does, and finds gaps by sorting the tails.
 
 import random
@@ -62,7 +65,20 @@ fn World.count_of(self, limit: Limit) -> BlockCount {
   }
 }
 
-fn World.take_step(edit self, step: Step) {
+fn Step.names_a_file(self) -> Bool {
+  match self {
+    :create | :add(_) | :set_limit(_) => false
+    :append(_, _) | :truncate(_, _) | :open(_) | :close(_) | :remove(_) => true
+  }
+}
+
+fn World.index_of(self, number: u8) -> Int { Int(number) % @files.size }
+
+fn World.file(self, number: u8) -> read PlainFile { @files[@index_of(number)] }
+
+fn World.take_step(edit self, wanted: Step) {
+  // While there are no files, a step that names one makes one.
+  step: Step = if wanted.names_a_file() and @files.is_empty() { :create } else { wanted }
   before = copy self
   changed = @apply(step) catch problem {
     expect problem == before.refusal(step)
@@ -86,82 +102,78 @@ fn World.take_step(edit self, step: Step) {
 
 // Takes a step in the store and then in the plain list, and returns any file that it was about.
 fn World.apply(edit self, step: Step) -> FileId? fails Problem {
-  if step is :set_limit(limit) {
-    max_blocks = @count_of(limit)
-    @store.set_max_blocks(max_blocks)
-    @layout.max_blocks = max_blocks
-    return none
-  }
-
-  if step is :add(count) {
-    contents = @rng.bytes(@size_of(count))
-    added = @store.add(contents)
-    @files.push(PlainFile { id: added, contents, is_open: false })
-    return added
-  }
-
-  index = @index_of(step) else {
-    id = @store.create()
-    @files.push(PlainFile { id })
-    return id
-  }
-
-  id = @files[index].id
   match step {
-    :create | :add(_) | :set_limit(_) => panic("this step names no file")
-    :append(_, count) => {
+    :create => {
+      id = @store.create()
+      @files.push(PlainFile { id })
+      id
+    }
+    :add(count) => {
+      contents = @rng.bytes(@size_of(count))
+      id = @store.add(contents)
+      @files.push(PlainFile { id, contents, is_open: false })
+      id
+    }
+    :append(number, count) => {
       bytes = @rng.bytes(@size_of(count))
-      @store.append(id, bytes)
-      @files[index].contents.extend(bytes)
-      if not bytes.is_empty() { @files[index].is_cut = false }
+      edit file = @files[@index_of(number)]
+      @store.append(file.id, bytes)
+      file.contents.extend(bytes)
+      if not bytes.is_empty() { file.is_cut = false }
+      file.id
     }
-    :truncate(_, size) => {
-      @store.truncate(id, @size_of(size))
-      if @size_of(size) < @files[index].contents.size { @files[index].is_cut = true }
-      @files[index].contents.truncate(@size_of(size))
+    :truncate(number, kept) => {
+      size = @size_of(kept)
+      edit file = @files[@index_of(number)]
+      @store.truncate(file.id, size)
+      if size < file.contents.size { file.is_cut = true }
+      file.contents.truncate(size)
+      file.id
     }
-    :open(_) => {
-      @store.open(id)
-      @files[index].is_open = true
+    :open(number) => {
+      edit file = @files[@index_of(number)]
+      @store.open(file.id)
+      file.is_open = true
+      file.id
     }
-    :close(_) => {
-      @store.close(id)
-      @files[index].is_open = false
-      @files[index].is_cut = false
+    :close(number) => {
+      edit file = @files[@index_of(number)]
+      @store.close(file.id)
+      (file.is_open, file.is_cut) = (false, false)
+      file.id
     }
-    :remove(_) => {
+    :remove(number) => {
+      id = @file(number).id
       @store.remove(id)
-      @files.remove(index)
+      @files.remove(@index_of(number))
       @removed.push(id)
+      id
     }
-  }
-
-  id
-}
-
-// While there are no files, a step that names one makes one.
-fn World.index_of(self, step: Step) -> Int? {
-  match step {
-    :create | :add(_) | :set_limit(_) => none
-    :append(n, _) | :truncate(n, _) | :open(n) | :close(n) | :remove(n) => {
-      if @files.is_empty() { none } else { Int(n) % @files.size }
+    :set_limit(limit) => {
+      max_blocks = @count_of(limit)
+      @store.set_max_blocks(max_blocks)
+      @layout.max_blocks = max_blocks
+      none
     }
   }
 }
 
 // Says why a step should be refused, if it should.
 fn World.refusal(self, step: Step) -> Problem? {
-  if step is :add(count) and not @can_hold(none, @size_of(count)) { return :full }
-  if step is :set_limit(limit) and @count_of(limit) < @blocks_held_except(none) { return :full }
-  file = @files[try @index_of(step)]
   match step {
-    :create | :add(_) | :remove(_) | :set_limit(_) => none
-    :open(_) => if file.is_open { :already_open } else { none }
-    :append(_, _) | :truncate(_, _) | :close(_) if not file.is_open => :not_open
-    :append(_, count) => {
+    :create | :remove(_) => none
+    :add(count) => if @can_hold(none, @size_of(count)) { none } else { :full }
+    :set_limit(limit) => if @count_of(limit) < @blocks_held_except(none) { :full } else { none }
+    :open(number) => if @file(number).is_open { :already_open } else { none }
+    :append(number, _) | :truncate(number, _) | :close(number) if not @file(number).is_open =>
+      :not_open
+    :append(number, count) => {
+      file = @file(number)
       if @can_hold(file.id, file.contents.size + @size_of(count)) { none } else { :full }
     }
-    :truncate(_, size) => if @size_of(size) > file.contents.size { :past_end } else { none }
+    :truncate(number, kept) => {
+      if @size_of(kept) > @file(number).contents.size { :past_end } else { none }
+    }
     :close(_) => none
   }
 }
