@@ -458,55 +458,67 @@ test "a tail that's cut keeps the rules, whatever happens before it's closed" (
 test "long, crowded runs keep the rules" {
   set_time_limit(120s)
   (block_size, record_capacity) = each((1, 0), (7, 0), (16, 4), (16, 15), (40, 3))
-  var world = World.new(Layout { block_size, record_capacity, max_blocks: each(2, 5, 1000) })
-  var rng = random.new(each(0..3))
-  for _ in 0..600 {
-    file = u8(rng.below(256))
-    size = u8(rng.below(if rng.chance(0.8) { block_size / 2 + 2 } else { 3 * block_size }))
-    world.take_step(world.random_step(edit rng, file, :bytes(size)))
-    world.check_image()
-  }
-
-  world.check_nothing_is_left_after_removing_all()
+  layout = Layout { block_size, record_capacity, max_blocks: each(2, 5, 1000) }
+  LongRun { layout, seed: each(0..3), sizes: :mostly_small }.check()
 }
 
 test "long, crowded runs keep the rules with large blocks" {
   set_time_limit(120s)
   (block_size, record_capacity) = each((1000, 500), (4096, 128), (65_535, 0), (65_536, 700))
-  var world = World.new(Layout { block_size, record_capacity, max_blocks: each(1, 5, 1000) })
-  var rng = random.new(each(0..2))
-  for at in 0..600 {
-    file = u8(rng.below(256))
-    nudge = if rng.chance(0.5) { 0 } else { rng.below(5) - 2 }
-    size: Amount = match rng.below(8) {
-      0 => :bytes(u8(rng.below(256)))
-      1 => :near_record(nudge)
-      2 => :near_eighths_of_block(rng.below(25), nudge)
-      else => :near_eighths_of_block(rng.below(5), nudge)
-    }
-
-    world.take_step(world.random_step(edit rng, file, size))
-    if at % 10 == 0 { world.check_image() }
-  }
-
-  world.check_nothing_is_left_after_removing_all()
+  layout = Layout { block_size, record_capacity, max_blocks: each(1, 5, 1000) }
+  LongRun { layout, seed: each(0..2), sizes: :near_edges, steps_per_image: 10 }.check()
 }
 
 // The limit stays close to the blocks in use, so it's often below the most that there have been.
 test "long runs keep the rules while the limit goes up and down" {
   set_time_limit(120s)
   (block_size, record_capacity) = each((1, 0), (7, 0), (16, 4), (40, 3))
-  var world = World.new(Layout { block_size, record_capacity })
-  var rng = random.new(each(0..3))
-  for _ in 0..600 {
+  layout = Layout { block_size, record_capacity }
+  LongRun { layout, seed: each(0..3), sizes: :under_two_blocks, changes_limit: true }.check()
+}
+
+data LongRun {
+  layout: Layout,
+  seed: Int,
+  sizes: Sizes,
+  changes_limit: Bool = false,
+  steps_per_image: Int = 1,
+}
+
+fn LongRun.check(self) {
+  var world = World.new(@layout), rng = random.new(@seed)
+  for at in 0..600 {
     file = u8(rng.below(256))
-    size = u8(rng.below(2 * block_size))
-    world.take_step(world.random_step(edit rng, file, :bytes(size)))
-    if rng.chance(0.2) { world.take_step(:set_limit(:near_used(rng.below(5) - 2))) }
-    world.check_image()
+    size = @sizes.draw(edit rng, @layout.block_size)
+    world.take_step(world.random_step(edit rng, file, size))
+    if @changes_limit and rng.chance(0.2) {
+      world.take_step(:set_limit(:near_used(rng.below(5) - 2)))
+    }
+
+    if at % @steps_per_image == 0 { world.check_image() }
   }
 
   world.check_nothing_is_left_after_removing_all()
+}
+
+// How a long run picks its sizes. Only `near_edges` suits large blocks.
+type Sizes = mostly_small | under_two_blocks | near_edges
+
+fn Sizes.draw(self, edit rng: random.Rng, block_size: Int) -> Amount {
+  match self {
+    :mostly_small =>
+      :bytes(u8(rng.below(if rng.chance(0.8) { block_size / 2 + 2 } else { 3 * block_size })))
+    :under_two_blocks => :bytes(u8(rng.below(2 * block_size)))
+    :near_edges => {
+      nudge = if rng.chance(0.5) { 0 } else { rng.below(5) - 2 }
+      match rng.below(8) {
+        0 => :bytes(u8(rng.below(256)))
+        1 => :near_record(nudge)
+        2 => :near_eighths_of_block(rng.below(25), nudge)
+        else => :near_eighths_of_block(rng.below(5), nudge)
+      }
+    }
+  }
 }
 
 // Removing gets likelier as files are added, so there are never more than 20.
