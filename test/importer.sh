@@ -5,10 +5,10 @@ set -eu
 . test/new_project.inc
 
 # Everything that's written as a user's code has to compile here too. It's run in the package.
-for file in "$package"/tests/*.tests "$package"/demo/main.stet "$package"/bench/main.stet; do
-  name=$(basename "$(dirname "$file")")_$(basename "$file")
-  sed 's|^import tails |import local/tails |' "$file" > "src/$name"
-done
+as_importer() { sed 's|^import tails |import local/tails |' "$1"; }
+for file in "$package"/tests/*.tests; do as_importer "$file" > "src/$(basename "$file")"; done
+as_importer "$package/demo/main.stet" > src/demo_main.stet
+as_importer "$package/bench/main.stet" > src/bench_main.stet
 
 # README.md's examples have to print what README.md shows.
 readme_block stet 1 > src/main.stet

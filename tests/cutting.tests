@@ -1,10 +1,7 @@
 // Cutting files down, as a user sees it.
 
 import tails { FileId, Layout, Place, Store }
-
-fn mail(size: Size, seed: Int = 0) -> List<u8> {
-  List.filled_by(size, at => u8((seed + size + at) % 251))
-}
+import ./helpers { mail }
 
 fn cut(edit store: Store, file: FileId, size: Size) {
   store.open(file)

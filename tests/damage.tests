@@ -3,16 +3,7 @@
 import crc
 import tails { ImageProblem, Store }
 import tasks
-
-fn sound_image() -> List<u8> {
-  var store = Store.new()
-  _ = store.add("seen")
-  _ = store.add("mail ".repeat(200))
-  log = store.create()
-  store.append(log, "line\n".repeat(1000))
-  store.truncate(log, 4500)
-  store.save()
-}
+import ./helpers { three_files }
 
 fn refusal(image: [u8]) -> ImageProblem? {
   _ = Store.load(image) catch problem { return problem }
@@ -20,14 +11,16 @@ fn refusal(image: [u8]) -> ImageProblem? {
 }
 
 test "an image that's cut short, or has a byte added, is damaged" {
-  image = sound_image()
+  (store, _) = three_files()
+  image = store.save()
   expect refusal(image) is none
   for size in 1..image.size { expect refusal(image[..size]) == :damaged }
   for byte in 0..=255 { expect refusal(image + [u8(byte)]) == :damaged }
 }
 
 test "an image with any one byte changed is refused" {
-  var image = sound_image()
+  (store, _) = three_files()
+  var image = store.save()
   for at in 0..image.size {
     for flipped in [u8(0x01), 0x80, 0xff] {
       image[at] ^= flipped

@@ -2,6 +2,7 @@
 
 import codec
 import tails { FileId, Layout, Store }
+import ./helpers { three_files }
 
 // This was worked out from FORMAT.md by another program. Never change it, since it stands for the
 // images that users already have.
@@ -27,15 +28,6 @@ test "an image has the bytes that FORMAT.md gives" {
   store.remove(files[1])
   _ = store.add("hi")
   expect store.save() == version_1_image()
-}
-
-// The third file is still open.
-fn three_files() -> (Store, List<FileId>) {
-  var store = Store.new()
-  files: List<FileId> = [store.add("seen"), store.add("mail ".repeat(200)), store.create()]
-  store.append(files[2], "line\n".repeat(1000))
-  store.truncate(files[2], 4500)
-  (store, files)
 }
 
 test "saving changes nothing, and adds little to the contents" {

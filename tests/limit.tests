@@ -1,8 +1,7 @@
 // Asking for a store's layout and changing its limit, as a user sees them.
 
 import tails { Layout, Store }
-
-fn mail(size: Size) -> List<u8> { List.filled_by(size, at => u8((size + at) % 251)) }
+import ./helpers { mail }
 
 test "a store has the layout that it was made with, and so does one that's loaded" (
   layout: Layout,
