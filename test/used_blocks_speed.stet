@@ -1,4 +1,4 @@
-// Times asking how many blocks are in use after each file is added.
+// Checks that `used_blocks` stays quick as a store grows, by calling it after each file is added.
 import tails { Store }
 
 const file_count = 200_000
@@ -8,7 +8,8 @@ fn main() {
   var start = Clock.monotonic(), store = Store.new()
   for _ in 0..file_count { _ = store.add(mail) }
 
-  // The second is for a busy machine. Looking at every file each time takes about a minute.
+  // With the calls, adding may take twice as long as it just did without them, plus one second in
+  // case the machine is busy. If each call looked at every file, it would take about a minute.
   allowed = (Clock.monotonic() - start) * 2 + 1s
 
   store = Store.new()
