@@ -29,8 +29,6 @@
 - A packed tail that grows is placed afresh at once, in the record if the whole file fits there. If it
   was cut before that, closing doesn't place it again.
 - An open file that's cut down may keep a block until it's closed.
-- A file has one open state and not a count, so opening it twice is refused.
-- Truncating never extends a file with zeros.
 - The report charges each record's whole room, and no other bookkeeping.
 - The limit counts the blocks in use, whatever their numbers. So once it's been lowered, a tail may be
   in a block whose number is above it.

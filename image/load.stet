@@ -18,7 +18,7 @@ pub fn Store.load(image: [u8]) -> Store fails ImageProblem {
 }
 
 // Loads an image from the pieces that `next` returns, until it returns none. They may have any
-// sizes. If `next` fails, this stops, and fails in the same way.
+// sizes, and an empty one isn't the end. If `next` fails, this stops, and fails in the same way.
 pub fn Store.load_from<E>(next: fn() -> List<u8>? fails E) -> Store fails E | ImageProblem {
   claim if succeeds { result.is_closed_and_tight() }
 

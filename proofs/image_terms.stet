@@ -15,7 +15,7 @@ pub spec fn Store.is_copy_of(self, saved: Store) -> Bool {
     }
 }
 
-// Every loaded store is like this.
+// Loading leaves a store like this.
 pub spec fn Store.is_closed_and_tight(self) -> Bool {
   (every record in @records { record.state is not :open }) and @is_tight()
 }
